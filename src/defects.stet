@@ -32,6 +32,10 @@ pub fn Counts.of(self, severity: Severity) -> Size {
 
 pub fn Counts.total(self) -> Int { @critical + @major + @minor }
 
+pub fn Counts.is_at_most(self, other: Counts) -> Bool {
+  @critical <= other.critical and @major <= other.major and @minor <= other.minor
+}
+
 // How many pieces were examined, and how many of them were bad.
 pub data Sample { size: Positive, bad: Counts } where bad.total() <= size
 
@@ -46,63 +50,110 @@ pub FindingError is Shown {
   }
 }
 
+// The rank of a piece's worst defect, or 0 if it has none.
+spec fn worst_rank(catalog: Catalog, findings: [Finding], piece: Int) -> Int {
+  claim every finding in findings {
+    if finding.piece == piece { rank_of(catalog, finding) <= result }
+  }
+
+  claim result == 0 or any finding in findings {
+    finding.piece == piece and rank_of(catalog, finding) == result
+  }
+
+  last = findings.last() else return 0
+  earlier = worst_rank(catalog, findings[..findings.size - 1], piece)
+  if last.piece == piece { max(earlier, rank_of(catalog, last)) } else { earlier }
+}
+
+spec fn rank_of(catalog: Catalog, finding: Finding) -> Int {
+  catalog.get(finding.defect)?.rank else 0
+}
+
+// How many of a sample's pieces have a worst defect of this severity.
+spec fn pieces_at(catalog: Catalog, size: Int, findings: [Finding], severity: Severity) -> Int {
+  range_list(1, size + 1).count(piece => worst_rank(catalog, findings, piece) == severity.rank)
+}
+
 // Classifies a sample of `size` pieces. Those that no finding mentions are good.
 pub fn classify(catalog: Catalog, size: Positive, findings: [Finding]) -> Sample {
+  claim never panics
   claim fails == findings.any(finding => finding.piece > size or not catalog.has(finding.defect))
   claim if succeeds { result.size == size }
   claim if succeeds {
-    result.bad == count_pieces(worst_by_piece(catalog, findings))
-  }
-
-  if findings.first_where(finding => finding.piece > size) is some(stray) {
-    fail FindingError.no_such_piece(stray.piece, size)
-  }
-
-  Sample { size, bad: count_pieces(worst_by_piece(catalog, findings)) }
-}
-
-// Returns one entry for each bad piece.
-fn worst_by_piece(catalog: Catalog, findings: [Finding]) -> Map<Int, Severity> {
-  claim fails == findings.any(finding => not catalog.has(finding.defect))
-
-  // No defect on a piece is worse than the piece's severity.
-  claim if succeeds {
-    every finding in findings {
-      catalog.get(finding.defect) is some(severity)
-        and result.get(finding.piece) is some(worst)
-        and severity.rank <= worst.rank
+    every severity: Severity {
+      result.bad.of(severity) == pieces_at(catalog, size, findings, severity)
     }
   }
 
-  // A piece's severity is that of a defect that was found on it.
-  claim if succeeds {
-    every piece, worst in result {
-      any finding in findings {
-        finding.piece == piece and catalog.get(finding.defect) == worst
-      }
+  var worst_by_piece = Map<Int, Severity>()
+  for at, finding in findings {
+    invariant every piece: Int {
+      (worst_by_piece.get(piece)?.rank else 0) == worst_rank(catalog, findings[..at], piece)
     }
-  }
 
-  var pieces = Map<Int, Severity>()
-  for finding in findings {
+    invariant every kind: Severity {
+      worst_by_piece.values().count(worst => worst == kind)
+        == pieces_at(catalog, size, findings[..at], kind)
+    }
+
+    if finding.piece > size { fail FindingError.no_such_piece(finding.piece, size) }
     severity = catalog.get(finding.defect) else fail FindingError.unknown_defect(finding.defect)
-    if pieces.get(finding.piece) is some(worst) and worst.rank >= severity.rank { continue }
-    pieces[finding.piece] = severity
+    proof one_more_finding(catalog, size, findings[..at], findings[..at + 1], finding)
+    if worst_by_piece.get(finding.piece) is some(worst) and worst.rank >= severity.rank { continue }
+    worst_by_piece[finding.piece] = severity
   }
 
-  pieces
-}
-
-fn count_pieces(pieces: Map<Int, Severity>) -> Counts {
-  claim result.total() == pieces.size
-  claim every severity: Severity {
-    result.of(severity) == pieces.values().count(worst => worst == severity)
-  }
-
-  severities = pieces.values()
-  Counts {
+  proof pigeonhole_in_range(worst_by_piece.keys(), piece => piece, 1, size + 1)
+  severities = worst_by_piece.values()
+  bad = Counts {
     critical: severities.count(worst => worst == :critical),
     major: severities.count(worst => worst == :major),
     minor: severities.count(worst => worst == :minor),
   }
+
+  Sample { size, bad }
+}
+
+// One more finding can only move its own piece from one count to another.
+proof fn one_more_finding(
+  catalog: Catalog,
+  size: Int,
+  before: [Finding],
+  after: [Finding],
+  extra: Finding,
+) {
+  require after == before + [extra], extra.piece <= size
+
+  claim every severity: Severity {
+    pieces_at(catalog, size, after, severity)
+        - Int(worst_rank(catalog, after, extra.piece) == severity.rank)
+      == pieces_at(catalog, size, before, severity)
+        - Int(worst_rank(catalog, before, extra.piece) == severity.rank)
+  } by {
+    count_differs_at(
+      range_list(1, size + 1),
+      extra.piece - 1,
+      piece => worst_rank(catalog, after, piece) == severity.rank,
+      piece => worst_rank(catalog, before, piece) == severity.rank,
+    )
+  }
+}
+
+// A defect on a piece that was thought good adds one bad piece, and lowers no severity's count.
+pub proof fn another_bad_piece_adds_one(
+  catalog: Catalog,
+  size: Positive,
+  before: [Finding],
+  after: [Finding],
+  extra: Finding,
+) {
+  require after == before + [extra]
+  require every finding in after { finding.piece <= size and catalog.has(finding.defect) }
+  require every finding in before { finding.piece != extra.piece }
+
+  claim classify(catalog, size, before).bad.is_at_most(classify(catalog, size, after).bad)
+  claim classify(catalog, size, after).bad.total()
+    == classify(catalog, size, before).bad.total() + 1
+
+  one_more_finding(catalog, size, before, after, extra)
 }
