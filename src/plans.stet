@@ -51,6 +51,12 @@ fn never_falls(first: Stage, second: Stage) -> Bool {
 // The stage that decides whatever the first sample leaves open.
 pub fn Plan.last(self) -> Stage { @second else @first }
 
+// Returns true if a batch can end between an acceptance and a rejection number.
+pub fn Plan.leaves_a_gap(self) -> Bool {
+  last = @last()
+  Severity.all.any(severity => last.limit(severity).accept + 1 < last.limit(severity).reject)
+}
+
 pub fn Plan.first_size(self, batch_size: Positive) -> Positive { min(@first.size, batch_size) }
 
 // This is 0 if the plan has no second sample, or if the first one took the whole batch.
