@@ -1,0 +1,90 @@
+// Inspects a supplier's batches in the order that they arrived, each at the level that the earlier
+// ones have earned.
+import json { Json }
+import ./defects { Finding, Positive }
+import ./inspections { Inspection }
+import ./policies { Policy }
+import ./switching { Level, Standing }
+
+// A batch, with the samples that have been taken from it so far.
+pub data Batch { name: Text, size: Positive, samples: List<SampleSheet> = [] }
+
+// What the inspector wrote down for one sample. `findings` has no default, so that leaving it out
+// can't pass for a clean sample.
+pub data SampleSheet { examined: Positive, findings: List<Finding> }
+
+pub Batch is Json
+
+pub fn parse_batches(source: [u8]) -> List<Batch> { json.decode_strict<List<Batch>>(source) }
+
+pub data Report { name: Text, level: Level, inspection: Inspection }
+
+// Inspects one batch as far as its samples go. If that decides it, the supplier's standing is
+// updated. If it needs another sample, add that to the batch and call this again.
+pub fn inspect(policy: Policy, edit standing: Standing, batch: Batch) -> Report {
+  claim if succeeds {
+    result.level == old standing.level
+      and result.inspection.batch_size == batch.size
+      and result.inspection.plan == policy.plan_for(batch.size, old standing.level)
+  }
+
+  // Only a decided batch affects the supplier's standing.
+  claim if fails or result.inspection.verdict() is :sample(_) { standing == old standing }
+
+  level = standing.level
+  var inspection = Inspection.new(policy.plan_for(batch.size, level), batch.size)
+  for sheet in batch.samples {
+    inspection.add(defects.classify(policy.defects, sheet.examined, sheet.findings))
+  }
+
+  if inspection.verdict() is :decided(outcome) { standing.record(policy.switching, outcome) }
+  Report { name: batch.name, level, inspection }
+}
+
+pub data BatchError { name: Text, reason: Reason }
+
+pub type Reason =
+  | no_plan(policies.NoPlan)
+  | bad_finding(defects.FindingError)
+  | bad_sample(inspections.SampleError)
+  | follows_undecided(Text)
+
+pub BatchError is Shown {
+  fn text(self) -> Text {
+    reason = match @reason {
+      :no_plan(e) => "{e}"
+      :bad_finding(e) => "{e}"
+      :bad_sample(e) => "{e}"
+      :follows_undecided(earlier) => "its level isn't known until {json.quote(earlier)} is decided"
+    }
+
+    "batch {json.quote(@name)}: {reason}"
+  }
+}
+
+// A report for each batch, and the supplier's standing after them.
+pub data History { reports: List<Report>, standing: Standing }
+
+// Only the last batch may be undecided, since each outcome can change the next batch's plan.
+pub fn inspect_all(policy: Policy, take start: Standing, batches: [Batch]) -> History {
+  var standing = start, reports = List<Report>()
+  for batch in batches {
+    if reports.last() is some(previous) and previous.inspection.verdict() is :sample(_) {
+      fail BatchError { name: batch.name, reason: :follows_undecided(previous.name) }
+    }
+
+    report = inspect(policy, edit standing, batch) catch e {
+      reason: Reason = match e {
+        policies.NoPlan(cause) => :no_plan(cause)
+        defects.FindingError(cause) => :bad_finding(cause)
+        inspections.SampleError(cause) => :bad_sample(cause)
+      }
+
+      fail BatchError { name: batch.name, reason }
+    }
+
+    reports.push(report)
+  }
+
+  History { reports, standing }
+}
