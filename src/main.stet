@@ -3,23 +3,30 @@ import cli
 import io
 import system
 import ./defects { Positive }
+import ./deliveries
 import ./policies { Policy }
 import ./reports
-import ./switching { Level }
+import ./switching { Level, Standing }
 
 // Accepts or rejects delivered batches by sampling.
 data Options { command: Command }
 
 type Command =
   | plan(policy: cli.File, PlanOptions)  // show the sampling plan for a batch
+  | inspect(policy: cli.File, batches: cli.File, InspectOptions)  // judge a supplier's batches
 
 data PlanOptions {
   batch: Positive,  // the number of pieces in the batch
   level: Level = :normal,
 }
 
+data InspectOptions {
+  level: Level = :normal,  // the level for the first batch
+}
+
 Options is cli.Cli { command as "COMMAND" }
 PlanOptions is cli.Cli { batch as "--batch SIZE", level as "--level" }
+InspectOptions is cli.Cli { level as "--level" }
 
 table Problem | exit_code: u8 {
   refused     | 1
@@ -48,9 +55,23 @@ fn show_plan(file: cli.File, options: PlanOptions) -> Text {
   reports.plan_text(plan, options.batch, options.level)
 }
 
+fn show_verdicts(policy_file: cli.File, file: cli.File, options: InspectOptions) -> Text {
+  policy = read_policy(policy_file)
+  source = read_file(file)
+  history = {
+    batches = deliveries.parse_batches(source)
+    deliveries.inspect_all(policy, Standing { level: options.level }, batches)
+  } catch e {
+    fail refusal(file, "{e}")
+  }
+
+  reports.history_text(history)
+}
+
 fn run(command: Command) {
   output = match command {
     :plan(policy, options) => show_plan(policy, options)
+    :inspect(policy, batches, options) => show_verdicts(policy, batches, options)
   }
 
   io.with_stdout(printer => printer(output)) catch e {

@@ -3,6 +3,8 @@ import tasks
 import server/scenarios { CommandResult, run_command, start_command, write_file }
 import ./helpers { example_json }
 
+const example_batches: [u8] = embed "../examples/batches.json"
+
 fn with_tool(scene: fn()) {
   scenarios.run(main, autostart: false, files: [("policy.json", example_json())], scene)
 }
@@ -43,6 +45,55 @@ test "plan says when the first sample takes the whole batch" with scenarios {
   })
 }
 
+test "inspect gives each batch's verdict, and the level that they lead to" with scenarios {
+  with_tool(() => {
+    write_file("batches.json", example_batches)
+    expect run_command("inspect policy.json batches.json") == CommandResult {
+      stdout: """
+        A-101: accept (normal; examined 64 of 400; 0 critical, 1 major, 2 minor)
+        A-102: reject (normal; examined 8 of 40; 0 critical, 1 major, 0 minor)
+        A-103: reject (normal; examined 50 of 2000; 1 critical, 0 major, 0 minor)
+        A-104: sample 28 more (tightened; examined 32 of 60; 0 critical, 1 major, 0 minor)
+        level now: tightened
+
+        """,
+    }
+  })
+}
+
+test "inspect can start at another level" with scenarios {
+  with_tool(() => {
+    sample = `{"examined": 3, "findings": [{"piece": 3, "defect": "stain"}]}`
+    batches = `[{"name": "a", "size": 9, "samples": [SAMPLE]}, {"name": "b", "size": 9}]`
+    write_file("b.json", batches.replace("SAMPLE", sample))
+    expect run_command("inspect policy.json b.json --level reduced").stdout == """
+      a: accept, borderline (reduced; examined 3 of 9; 0 critical, 0 major, 1 minor)
+      b: sample 8 (normal; examined 0 of 9; 0 critical, 0 major, 0 minor)
+      level now: normal
+
+      """
+    write_file("none.json", "[]")
+    expect run_command("inspect policy.json none.json --level tightened").stdout
+      == "level now: tightened\n"
+  })
+}
+
+test "a batch's name can't forge a line of the report" with scenarios {
+  with_tool(() => {
+    write_file("b.json", `[{"name": "a: accept\nb\r\u001b[2K", "size": 9}]`)
+    output = run_command("inspect policy.json b.json").stdout
+    expect output.lines().size == 2 and not output.has('\r') and not output.has(27)
+  })
+}
+
+test "a mistake in any batch is reported instead of the verdicts" with scenarios {
+  with_tool(() => {
+    write_file("b.json", example_batches.replace("live wire", "live wier"))
+    expect run_command("inspect policy.json b.json")
+      == refused(`b.json: batch "A-103": the policy gives no severity for the defect "live wier"`)
+  })
+}
+
 test "a bad policy exits with 1, and a bad command line with 2" with scenarios {
   with_tool(() => {
     write_file("gap.json", example_json().replace(`"from": 51,`, `"from": 52,`))
@@ -59,8 +110,8 @@ test "a bad policy exits with 1, and a bad command line with 2" with scenarios {
 }
 
 // Changes one byte of a valid file, or truncates the file there.
-fn damaged(text: Str, position: u16, new_byte: u8?) -> List<u8> {
-  var bytes = copy text.bytes
+fn damaged(valid: [u8], position: u16, new_byte: u8?) -> List<u8> {
+  var bytes = copy valid
   index = Int(position) % bytes.size
   if new_byte is some(byte) { bytes[index] = byte } else { bytes.truncate(index) }
   bytes
@@ -70,6 +121,18 @@ test "a damaged policy doesn't hang or crash the program" (position: u16, new_by
   source = damaged(example_json(), position, new_byte)
   _ = tasks.isolated(limits: tasks.Limits { cpu: :total(1s), memory: 1 << 28 }, () => {
     reports.plan_text(Policy.parse(source).plan_for(60, :normal), 60, :normal) catch e { "{e}" }
+  })
+}
+
+test "damaged batches don't hang or crash the program" (position: u16, new_byte: u8?) {
+  policy = Policy.parse(example_json())
+  source = damaged(example_batches, position, new_byte)
+  _ = tasks.isolated(limits: tasks.Limits { cpu: :total(1s), memory: 1 << 28 }, () => {
+    reports.history_text(
+      deliveries.inspect_all(policy, Standing {}, deliveries.parse_batches(source))
+    ) catch e {
+      "{e}"
+    }
   })
 }
 

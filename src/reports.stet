@@ -1,5 +1,8 @@
 // The text that the command prints.
-import ./defects { Positive }
+import printf
+import ./defects { Counts, Positive }
+import ./deliveries { History, Report }
+import ./inspections { Verdict }
 import ./plans { Plan, Stage }
 import ./switching { Level }
 
@@ -24,6 +27,34 @@ fn limits_text(stage: Stage) -> Text {
   }
 
   text
+}
+
+pub fn history_text(history: History) -> Text {
+  var text = ""
+  for report in history.reports { text.add("{report_line(report)}\n") }
+  text.add("level now: {history.standing.level.name}\n")
+  text
+}
+
+fn report_line(report: Report) -> Text {
+  inspection = report.inspection
+  name = printf.replace_control_chars(report.name)
+  progress = "examined {inspection.examined} of {inspection.batch_size}"
+  verdict = verdict_text(inspection.verdict(), inspection.examined)
+  "{name}: {verdict} ({report.level.name}; {progress}; {counts_text(inspection.bad)})"
+}
+
+fn verdict_text(verdict: Verdict, examined: Size) -> Text {
+  match verdict {
+    :sample(size) => if examined == 0 { "sample {size}" } else { "sample {size} more" }
+    :decided(:accepted) => "accept"
+    :decided(:accepted_borderline) => "accept, borderline"
+    :decided(:rejected) => "reject"
+  }
+}
+
+fn counts_text(bad: Counts) -> Text {
+  "{bad.critical} critical, {bad.major} major, {bad.minor} minor"
 }
 
 fn pieces(count: Int) -> Text { count.with_noun("piece", "pieces") }

@@ -23,6 +23,9 @@ examples=$(dirname "$0")/../examples
 expect_exit 0 "$PROGRAM" plan "$examples/policy.json" --batch 60
 expect_text out 'first sample: 32 pieces'
 
+expect_exit 0 "$PROGRAM" inspect "$examples/policy.json" "$examples/batches.json"
+expect_text out 'A-104: sample 28 more (tightened'
+
 expect_exit 2 "$PROGRAM" plan missing --batch 60
 expect_text err 'no such file or folder'
 
