@@ -2,8 +2,10 @@
 import cli
 import io
 import system
-import ./defects { Positive }
+import ./chances
+import ./defects { Counts, Positive }
 import ./deliveries
+import ./plans { Plan }
 import ./policies { Policy }
 import ./reports
 import ./switching { Level, Standing }
@@ -14,6 +16,7 @@ data Options { command: Command }
 type Command =
   | plan(policy: cli.File, PlanOptions)  // show the sampling plan for a batch
   | inspect(policy: cli.File, batches: cli.File, InspectOptions)  // judge a supplier's batches
+  | chance(policy: cli.File, ChanceOptions)  // show how likely a batch is to be accepted
 
 data PlanOptions {
   batch: Positive,  // the number of pieces in the batch
@@ -24,9 +27,18 @@ data InspectOptions {
   level: Level = :normal,  // the level for the first batch
 }
 
+data ChanceOptions {
+  batch: Positive,  // the number of pieces in the batch
+  level: Level = :normal,
+  critical: Size = 0,  // pieces in the batch whose worst defect is critical
+  major: Size = 0,     // pieces whose worst defect is major
+  minor: Size = 0,     // pieces whose worst defect is minor
+}
+
 Options is cli.Cli { command as "COMMAND" }
 PlanOptions is cli.Cli { batch as "--batch SIZE", level as "--level" }
 InspectOptions is cli.Cli { level as "--level" }
+ChanceOptions is cli.Cli { batch as "--batch SIZE", level as "--level" }
 
 table Problem | exit_code: u8 {
   refused     | 1
@@ -49,9 +61,13 @@ fn read_policy(file: cli.File) -> Policy {
   Policy.parse(source) catch e { fail refusal(file, "{e}") }
 }
 
-fn show_plan(file: cli.File, options: PlanOptions) -> Text {
+fn read_plan(file: cli.File, batch_size: Positive, level: Level) -> Plan {
   policy = read_policy(file)
-  plan = policy.plan_for(options.batch, options.level) catch e { fail refusal(file, "{e}") }
+  policy.plan_for(batch_size, level) catch e { fail refusal(file, "{e}") }
+}
+
+fn show_plan(file: cli.File, options: PlanOptions) -> Text {
+  plan = read_plan(file, options.batch, options.level)
   reports.plan_text(plan, options.batch, options.level)
 }
 
@@ -68,10 +84,21 @@ fn show_verdicts(policy_file: cli.File, file: cli.File, options: InspectOptions)
   reports.history_text(history)
 }
 
+fn show_chance(file: cli.File, options: ChanceOptions) -> Text {
+  plan = read_plan(file, options.batch, options.level)
+  bad = Counts { critical: options.critical, major: options.major, minor: options.minor }
+  chance = chances.acceptance(plan, options.batch, bad) catch e {
+    fail Failure { problem: :refused, message: "{e}" }
+  }
+
+  reports.chance_text(chance, options.batch, options.level, bad)
+}
+
 fn run(command: Command) {
   output = match command {
     :plan(policy, options) => show_plan(policy, options)
     :inspect(policy, batches, options) => show_verdicts(policy, batches, options)
+    :chance(policy, options) => show_chance(policy, options)
   }
 
   io.with_stdout(printer => printer(output)) catch e {

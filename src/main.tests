@@ -94,6 +94,34 @@ test "a mistake in any batch is reported instead of the verdicts" with scenarios
   })
 }
 
+fn percent(options: Str) -> Text {
+  output = run_command("chance policy.json {options}").stdout
+  output.lines()[1].trim_prefix("chance of acceptance: ")
+}
+
+test "chance uses the plan for the batch's size and level" with scenarios {
+  with_tool(() => {
+    expect run_command("chance policy.json --batch 2000 --major 40 --minor 100").stdout == """
+      batch of 2000, normal inspection, with 0 critical, 40 major, 100 minor
+      chance of acceptance: 90.4071%
+
+      """
+    expect percent("--batch 50 --critical 1") == "84.0000%"
+    expect percent("--batch 50 --critical 1 --level tightened") == "74.0000%"
+    expect run_command("chance policy.json --batch 9 --major 5 --minor 5")
+      == refused("a batch of 9 can't have 10 bad pieces")
+  })
+}
+
+test "chance says 0% or 100% only when it's certain" with scenarios {
+  with_tool(() => {
+    expect percent("--batch 2000 --minor 3") == "100%"
+    expect percent("--batch 2000000 --minor 20") == "over 99.9999%"
+    expect percent("--batch 2000 --critical 1950") == "under 0.0001%"
+    expect percent("--batch 2000 --critical 1951") == "0%"
+  })
+}
+
 test "a bad policy exits with 1, and a bad command line with 2" with scenarios {
   with_tool(() => {
     write_file("gap.json", example_json().replace(`"from": 51,`, `"from": 52,`))

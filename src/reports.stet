@@ -1,5 +1,6 @@
 // The text that the command prints.
 import printf
+import ./chances { Chance }
 import ./defects { Counts, Positive }
 import ./deliveries { History, Report }
 import ./inspections { Verdict }
@@ -7,7 +8,7 @@ import ./plans { Plan, Stage }
 import ./switching { Level }
 
 pub fn plan_text(plan: Plan, batch_size: Positive, level: Level) -> Text {
-  var text = "batch of {batch_size}, {level.name} inspection\n"
+  var text = "{batch_text(batch_size, level)}\n"
   text.add("first sample: {pieces(plan.first_size(batch_size))}\n{limits_text(plan.first)}")
   if plan.second is some(second) {
     size = plan.second_size(batch_size)
@@ -18,6 +19,8 @@ pub fn plan_text(plan: Plan, batch_size: Positive, level: Level) -> Text {
 
   text
 }
+
+fn batch_text(size: Positive, level: Level) -> Text { "batch of {size}, {level.name} inspection" }
 
 fn limits_text(stage: Stage) -> Text {
   var text = ""
@@ -55,6 +58,25 @@ fn verdict_text(verdict: Verdict, examined: Size) -> Text {
 
 fn counts_text(bad: Counts) -> Text {
   "{bad.critical} critical, {bad.major} major, {bad.minor} minor"
+}
+
+pub fn chance_text(chance: Chance, batch_size: Positive, level: Level, bad: Counts) -> Text {
+  heading = "{batch_text(batch_size, level)}, with {counts_text(bad)}"
+  "{heading}\nchance of acceptance: {percent_text(chance)}\n"
+}
+
+// Rounds to four places, but never passes off a likelihood as a certainty.
+fn percent_text(chance: Chance) -> Text {
+  if chance.numerator.is_zero() { return "0%" }
+  if chance.numerator == chance.denominator { return "100%" }
+
+  rounded = chance.numerator.mul_int(1_000_000).div_rounded(chance.denominator, :half_up)
+  millionths = rounded?.to_int() else panic("a chance is between 0 and 1")
+  match millionths {
+    0 => "under 0.0001%"
+    1_000_000 => "over 99.9999%"
+    else => "{millionths / 10_000}.{(millionths % 10_000).zero_pad(4)}%"
+  }
 }
 
 fn pieces(count: Int) -> Text { count.with_noun("piece", "pieces") }

@@ -26,6 +26,9 @@ expect_text out 'first sample: 32 pieces'
 expect_exit 0 "$PROGRAM" inspect "$examples/policy.json" "$examples/batches.json"
 expect_text out 'A-104: sample 28 more (tightened'
 
+expect_exit 0 "$PROGRAM" chance "$examples/policy.json" --batch 2000 --major 40 --minor 100
+expect_text out 'chance of acceptance: 90.4071%'
+
 expect_exit 2 "$PROGRAM" plan missing --batch 60
 expect_text err 'no such file or folder'
 
