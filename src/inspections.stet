@@ -48,6 +48,21 @@ pub fn Inspection.verdict(self) -> Verdict {
     result is :sample(size) and size == min(@plan.first.size, @batch_size)
   }
 
+  // The first sample's own numbers come first. If they leave it open, the second is asked for.
+  spec left = @batch_size - @examined
+  spec after_first = @examined == min(@plan.first.size, @batch_size)
+  spec rejected_early = after_first and @plan.first.rejects(@bad)
+  claim if rejected_early { result == :decided(:rejected) }
+  claim if after_first and not rejected_early and not @plan.first.accepts(@bad) and left > 0 {
+    if @plan.second is some(second) { result is :sample(size) and size == min(second.size, left) }
+  }
+
+  // Any other decision goes by the final numbers.
+  claim if result is :decided(outcome) and not rejected_early {
+    (outcome == :rejected) == @plan.last().rejects(@bad)
+      and (outcome == :accepted) == @plan.last().accepts(@bad)
+  }
+
   // Nothing is accepted once it has reached one of the plan's final rejection numbers, and nothing
   // is rejected that's within its first acceptance numbers.
   claim if @plan.last().rejects(@bad) { result == :decided(:rejected) }
