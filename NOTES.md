@@ -5,7 +5,7 @@
    once, at its worst severity, so it doesn't. That has an odd result. If a plan accepts 1 major and
    2 minor pieces, then 3 scratched pieces are rejected. But if one of the 3 is also cracked, they
    are 1 major and 2 minor, and are accepted. So another bad *piece* never undoes a rejection, but a
-   worse *defect* on a piece that was already bad can, if it's reported in the same sample.
+   worse *defect* on a piece that was already bad can.
 2. **Should the limits shrink when a batch is smaller than its samples?** They don't. The whole
    batch is examined and judged by the table's numbers, so a batch of 1 piece with a minor defect
    passes a plan that accepts 1 minor piece. Small batches can be given a row of their own.
@@ -19,3 +19,22 @@
 4. A batch is judged by my company's plan for its size and the level in force.
 5. A poor run tightens inspection, and a rejected batch never relaxes it.
 6. The chance of acceptance that I'm told is that of the inspection that's really carried out.
+
+## Other rules that a user would notice
+- A sample is cut down to the pieces that are left. If the first takes the whole batch and leaves it
+  undecided, the second sample's limits decide at once.
+- After a second sample, every severity is judged again, including one that passed the first.
+- A reduced plan may end with a gap between `accept` and `reject`. A batch in the gap is accepted as
+  borderline, which restores normal inspection. It counts as accepted in the chance of acceptance.
+- A policy is refused if a normal or tightened plan ends with such a gap, if a second sample's limits
+  are below the first's, or if two rows overlap. A batch that no row covers is refused.
+- A sample has to be exactly the size requested, even if its first pieces already reject the batch.
+  A sample after the decision, an unknown defect and an unknown field are refused too.
+- Each switch starts a clean record, so the rejection that ends reduced inspection doesn't count
+  toward tightening. A poor run can be met early: 2 of the last 5 is met by the first 2.
+- Reduced inspection needs no approval, and inspection is never suspended, however poor the run.
+- Only the last batch in a file may be undecided. One mistake refuses the whole file.
+- A batch's name is only a label. A batch that's listed twice counts twice toward switching.
+- `inspect` judges the whole file by the policy that it's given. When the policy changes, start a new
+  file with `--level`. That begins a clean record at that level.
+- A chance is printed to four places, and as 0% or 100% only if it's exactly that.
