@@ -49,7 +49,11 @@ fn never_falls(first: Stage, second: Stage) -> Bool {
 }
 
 // The stage that decides whatever the first sample leaves open.
-pub fn Plan.last(self) -> Stage { @second else @first }
+pub fn Plan.last(self) -> Stage {
+  claim if @second is some(second) { result == second } else { result == @first }
+
+  @second else @first
+}
 
 // Returns true if a batch can end between an acceptance and a rejection number.
 pub fn Plan.leaves_a_gap(self) -> Bool {
