@@ -36,6 +36,25 @@ pub fn Counts.is_at_most(self, other: Counts) -> Bool {
   @critical <= other.critical and @major <= other.major and @minor <= other.minor
 }
 
+// Counts with no limits, for claims, which can add to them and take from them freely.
+pub spec data Tally { critical: Int = 0, major: Int = 0, minor: Int = 0 }
+
+pub spec fn Counts.tally(self) -> Tally {
+  Tally { critical: @critical, major: @major, minor: @minor }
+}
+
+pub spec fn Tally.plus(self, other: Tally) -> Tally {
+  Tally {
+    critical: @critical + other.critical,
+    major: @major + other.major,
+    minor: @minor + other.minor,
+  }
+}
+
+pub spec fn Tally.is_at_most(self, other: Tally) -> Bool {
+  @critical <= other.critical and @major <= other.major and @minor <= other.minor
+}
+
 // How many pieces were examined, and how many of them were bad.
 pub data Sample { size: Positive, bad: Counts } where bad.total() <= size
 
@@ -74,6 +93,15 @@ spec fn pieces_at(catalog: Catalog, size: Int, findings: [Finding], severity: Se
   range_list(1, size + 1).count(piece => worst_rank(catalog, findings, piece) == severity.rank)
 }
 
+// A sample's bad pieces, each counted once, at its worst severity.
+pub spec fn tally_of(catalog: Catalog, size: Int, findings: [Finding]) -> Tally {
+  Tally {
+    critical: pieces_at(catalog, size, findings, :critical),
+    major: pieces_at(catalog, size, findings, :major),
+    minor: pieces_at(catalog, size, findings, :minor),
+  }
+}
+
 // Classifies a sample of `size` pieces. Those that no finding mentions are good.
 pub fn classify(catalog: Catalog, size: Positive, findings: [Finding]) -> Sample {
   claim never panics
@@ -84,6 +112,8 @@ pub fn classify(catalog: Catalog, size: Positive, findings: [Finding]) -> Sample
       result.bad.of(severity) == pieces_at(catalog, size, findings, severity)
     }
   }
+
+  claim if succeeds { result.bad.tally() == tally_of(catalog, size, findings) }
 
   var worst_by_piece = Map<Int, Severity>()
   for at, finding in findings {

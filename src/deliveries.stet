@@ -4,6 +4,7 @@ import json { Json }
 import ./defects { Finding, Positive }
 import ./inspections { Inspection }
 import ./policies { Policy }
+import ./specs/records { bad_on_sheet, follows_plan, is_as_requested, is_report_of, sheets_needed }
 import ./switching { Level, Standing }
 
 // A batch, with the samples that have been taken from it so far.
@@ -28,12 +29,34 @@ pub fn inspect(policy: Policy, edit standing: Standing, batch: Batch) -> Report 
       and result.inspection.plan == policy.plan_for(batch.size, old standing.level)
   }
 
+  // A batch is refused only for a mistake in its record, and its report is true to its sheets.
+  claim succeeds == follows_plan(policy, old standing.level, batch)
+  claim if succeeds { is_report_of(result, policy, old standing.level, batch) }
+
   // Only a decided batch affects the supplier's standing.
   claim if fails or result.inspection.verdict() is :sample(_) { standing == old standing }
 
   level = standing.level
   var inspection = Inspection.new(policy.plan_for(batch.size, level), batch.size)
-  for sheet in batch.samples {
+  for at, sheet in batch.samples {
+    spec plan = policy.plan_for(batch.size, level)
+    spec first = bad_on_sheet(policy.defects, batch, 0)
+    spec second = bad_on_sheet(policy.defects, batch, 1)
+
+    invariant inspection.plan == plan and inspection.batch_size == batch.size
+    invariant at <= sheets_needed(policy.defects, plan, batch)
+    invariant every done in 0..at { is_as_requested(policy.defects, plan, batch, done) }
+    invariant inspection.examined == batch.samples[..at].sum(done => done.examined)
+    invariant if at == 0 { inspection.examined == 0 }
+    invariant if at == 1 {
+      inspection.examined == plan.first_size(batch.size) and inspection.bad.tally() == first
+    }
+
+    invariant if at == 2 {
+      inspection.examined == plan.first_size(batch.size) + plan.second_size(batch.size)
+        and inspection.bad.tally() == first.plus(second)
+    }
+
     inspection.add(defects.classify(policy.defects, sheet.examined, sheet.findings))
   }
 

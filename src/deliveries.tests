@@ -46,6 +46,23 @@ test "a record that doesn't follow the plan is refused" {
     == `batch "b": its level isn't known until "a" is decided`
 }
 
+test "a batch that no row covers is refused, and leaves the standing alone" {
+  var policy = example_policy(), standing = Standing { outcomes: [:rejected] }
+  policy.table = policy.table.filter(row => row.from > 1)
+  uncovered = batch("a", 50, [sheet(8, 1)])
+  expect inspect(policy, edit standing, uncovered) fails policies.NoPlan { batch_size: 50 }
+  expect standing == Standing { outcomes: [:rejected] }
+
+  message = {
+    _ = inspect_all(policy, standing, [uncovered])
+    "it was accepted"
+  } catch e {
+    "{e}"
+  }
+
+  expect message == `batch "a": the table has no row for a batch of 50`
+}
+
 test "a sample with missing or misspelled findings isn't taken for a clean one" {
   expect parse_batches(`[{"name":"a","size":9,"samples":[{"examined":8}]}]`) fails json.Error { .. }
   expect parse_batches(
