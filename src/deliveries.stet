@@ -4,7 +4,7 @@ import json { Json }
 import ./defects { Finding, Positive }
 import ./inspections { Inspection }
 import ./policies { Policy }
-import ./specs/records { bad_on_sheet, follows_plan, is_as_requested, is_report_of, sheets_needed }
+import ./specs/records { bad_on_sheet, earned, follows_plan, is_decided, is_report_of }
 import ./switching { Level, Standing }
 
 // A batch, with the samples that have been taken from it so far.
@@ -36,6 +36,20 @@ pub fn inspect(policy: Policy, edit standing: Standing, batch: Batch) -> Report 
   // Only a decided batch affects the supplier's standing.
   claim if fails or result.inspection.verdict() is :sample(_) { standing == old standing }
 
+  // It's recorded once, with its own outcome.
+  claim if succeeds and result.inspection.verdict() is :decided(outcome) {
+    standing.run() == (old standing).run().then(policy.switching, outcome)
+  }
+
+  claim if succeeds {
+    standing.run() == records.after_batch(policy, (old standing).run(), batch)
+  }
+
+  // A rejected batch never relaxes inspection.
+  claim if succeeds and result.inspection.verdict() == :decided(:rejected) {
+    standing.level.strictness >= (old standing).level.strictness
+  }
+
   level = standing.level
   var inspection = Inspection.new(policy.plan_for(batch.size, level), batch.size)
   for at, sheet in batch.samples {
@@ -44,8 +58,8 @@ pub fn inspect(policy: Policy, edit standing: Standing, batch: Batch) -> Report 
     spec second = bad_on_sheet(policy.defects, batch, 1)
 
     invariant inspection.plan == plan and inspection.batch_size == batch.size
-    invariant at <= sheets_needed(policy.defects, plan, batch)
-    invariant every done in 0..at { is_as_requested(policy.defects, plan, batch, done) }
+    invariant at <= records.sheets_needed(policy.defects, plan, batch)
+    invariant every done in 0..at { records.is_as_requested(policy.defects, plan, batch, done) }
     invariant inspection.examined == batch.samples[..at].sum(done => done.examined)
     invariant if at == 0 { inspection.examined == 0 }
     invariant if at == 1 {
@@ -90,8 +104,36 @@ pub data History { reports: List<Report>, standing: Standing }
 
 // Only the last batch may be undecided, since each outcome can change the next batch's plan.
 pub fn inspect_all(policy: Policy, take start: Standing, batches: [Batch]) -> History {
+  spec first = (old start).run()
+
+  // Each batch is reported, in order, at the level that the ones before it earned.
+  claim if succeeds { result.reports.size == batches.size }
+  claim if succeeds {
+    every at, batch in batches {
+      is_report_of(result.reports[at], policy, earned(policy, first, batches[..at]).level, batch)
+    }
+  }
+
+  claim if succeeds { result.standing.run() == earned(policy, first, batches) }
+
+  // A history is refused only for a mistake in a record, or for going on past an undecided batch.
+  claim succeeds == every at, batch in batches {
+    level = earned(policy, first, batches[..at]).level
+    follows_plan(policy, level, batch)
+      and (at == batches.size - 1 or is_decided(policy, level, batch))
+  }
+
   var standing = start, reports = List<Report>()
-  for batch in batches {
+  for at, batch in batches {
+    invariant reports.size == at
+    invariant standing.run() == earned(policy, first, batches[..at])
+    invariant every done in 0..at {
+      level = earned(policy, first, batches[..done]).level
+      is_report_of(reports[done], policy, level, batches[done])
+        and follows_plan(policy, level, batches[done])
+        and (done == at - 1 or is_decided(policy, level, batches[done]))
+    }
+
     if reports.last() is some(previous) and previous.inspection.verdict() is :sample(_) {
       fail BatchError { name: batch.name, reason: :follows_undecided(previous.name) }
     }

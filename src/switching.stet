@@ -47,6 +47,26 @@ spec fn is_good(run: [Outcome], rule: GoodRun) -> Bool {
     and every at in run.size - rule.accepted_in_a_row..run.size { run[at] == :accepted }
 }
 
+// A standing whose record may be of any length, for claims about a whole history.
+pub spec data Run { level: Level, outcomes: List<Outcome> }
+
+pub spec fn Standing.run(self) -> Run { Run { level: @level, outcomes: @outcomes } }
+
+// The run with one more outcome, or a clean one if that meets a rule for switching.
+pub spec fn Run.then(self, rules: Rules, outcome: Outcome) -> Run {
+  outcomes = @outcomes + [outcome]
+  level: Level = match @level {
+    :reduced if outcome == :accepted_borderline => :normal
+    :reduced if outcome == :rejected and is_poor(outcomes, rules.reduced_to_normal) => :normal
+    :normal if outcome == :rejected and is_poor(outcomes, rules.normal_to_tightened) => :tightened
+    :normal if is_good(outcomes, rules.normal_to_reduced) => :reduced
+    :tightened if is_good(outcomes, rules.tightened_to_normal) => :normal
+    else => @level
+  }
+
+  Run { level, outcomes: if level == @level { outcomes } else { [] } }
+}
+
 // Adds a batch's outcome, and switches level if a rule says so.
 pub fn Standing.record(edit self, rules: Rules, outcome: Outcome) {
   spec was = old @level
@@ -70,6 +90,9 @@ pub fn Standing.record(edit self, rules: Rules, outcome: Outcome) {
 
   // Each level starts with a clean record, and then forgets nothing.
   claim if @level == was { @outcomes == run } else { @outcomes.is_empty() }
+
+  // The same rules as one step, which callers can chain.
+  claim @run() == (old self).run().then(rules, outcome)
 
   // Whatever the rules are, only an acceptance relaxes inspection, an acceptance never tightens it,
   // and no level is skipped.

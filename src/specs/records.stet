@@ -4,7 +4,7 @@ import ../deliveries { Batch, Report }
 import ../inspections { Outcome }
 import ../plans { Plan }
 import ../policies { Policy }
-import ../switching { Level }
+import ../switching { Level, Run }
 import ./judgments
 
 // The bad pieces on a batch's first (0) or second (1) sheet. A sheet that isn't there has none.
@@ -55,4 +55,26 @@ pub spec fn follows_plan(policy: Policy, level: Level, batch: Batch) -> Bool {
   policy.plan_for(batch.size, level) returns plan
     and batch.samples.size <= sheets_needed(policy.defects, plan, batch)
     and every at in 0..batch.samples.size { is_as_requested(policy.defects, plan, batch, at) }
+}
+
+// The standing after one more batch. It's judged at the level in force, and counts once if that
+// decides it.
+pub spec fn after_batch(policy: Policy, before: Run, batch: Batch) -> Run {
+  if policy.plan_for(batch.size, before.level) returns plan
+      and outcome_of(policy.defects, plan, batch) is some(outcome) {
+    before.then(policy.switching, outcome)
+  } else {
+    before
+  }
+}
+
+// The standing that some batches earn, oldest first.
+pub spec fn earned(policy: Policy, start: Run, batches: [Batch]) -> Run {
+  last = batches.last() else return start
+  after_batch(policy, earned(policy, start, batches[..batches.size - 1]), last)
+}
+
+pub spec fn is_decided(policy: Policy, level: Level, batch: Batch) -> Bool {
+  policy.plan_for(batch.size, level) returns plan
+    and outcome_of(policy.defects, plan, batch) is not none
 }
