@@ -187,3 +187,31 @@ pub proof fn another_bad_piece_adds_one(
 
   one_more_finding(catalog, size, before, after, extra)
 }
+
+// `after` has the findings of `before`, in any order, and any others are on pieces thought good.
+pub spec fn adds_bad_pieces(before: [Finding], after: [Finding]) -> Bool {
+  (every finding in before { after.has(finding) }) and every finding in after {
+    before.has(finding) or every earlier in before { earlier.piece != finding.piece }
+  }
+}
+
+// However many such pieces there are, and wherever they're written down, they lower no count.
+pub proof fn more_bad_pieces_lower_no_count(
+  catalog: Catalog,
+  size: Int,
+  before: [Finding],
+  after: [Finding],
+) {
+  require adds_bad_pieces(before, after)
+
+  claim tally_of(catalog, size, before).is_at_most(tally_of(catalog, size, after))
+
+  prove every piece in 1..size + 1 {
+    worst_rank(catalog, before, piece) == 0
+      or worst_rank(catalog, before, piece) == worst_rank(catalog, after, piece)
+  }
+
+  prove every severity: Severity {
+    pieces_at(catalog, size, before, severity) <= pieces_at(catalog, size, after, severity)
+  }
+}

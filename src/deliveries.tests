@@ -30,6 +30,21 @@ test "a batch that needs two samples is recorded once" {
   expect standing.outcomes == [:rejected]
 }
 
+fn verdict_of(take samples: List<SampleSheet>) -> inspections.Verdict {
+  var standing = Standing {}
+  inspect(example_policy(), edit standing, batch("a", 500, samples)).inspection.verdict()
+}
+
+test "another bad piece on either sheet leaves a batch rejected" {
+  expect verdict_of([sheet(32, 1), sheet(32, 3)]) == :decided(:rejected)
+  expect verdict_of([sheet(32, 1), sheet(32, 4)]) == :decided(:rejected)
+  expect verdict_of([sheet(32, 2), sheet(32, 3)]) == :decided(:rejected)
+
+  // Once the first sheet rejects the batch by itself, the second has to be taken off its record.
+  expect verdict_of([sheet(32, 3), sheet(32, 3)]) fails inspections.SampleError.already_decided
+  expect verdict_of([sheet(32, 3)]) == :decided(:rejected)
+}
+
 fn refusal(batches: [Batch]) -> Text {
   _ = inspect_all(example_policy(), Standing {}, batches) catch e { return "{e}" }
   "it was accepted"

@@ -1,7 +1,11 @@
 // Rules that compare two whole inspections. The prover checks them, and nothing calls them.
-import ./defects { Counts, Positive, Sample }
+import ./defects { Catalog, Counts, Positive, Sample }
+import ./deliveries { Batch }
 import ./inspections { Inspection, Verdict }
 import ./plans { Plan }
+import ./policies { Policy }
+import ./specs/records { bad_on_sheet }
+import ./switching { Standing }
 
 // The bad pieces that each sample holds, whether or not it's ever taken.
 pub data Draw { first: Counts, second: Counts }
@@ -33,4 +37,79 @@ fn final_verdict(plan: Plan, batch_size: Positive, draw: Draw) -> Verdict {
   if inspection.verdict() is :sample(size) { inspection.add(Sample { size, bad: draw.first }) }
   if inspection.verdict() is :sample(size) { inspection.add(Sample { size, bad: draw.second }) }
   inspection.verdict()
+}
+
+// Two records of one batch differ only in that `more` has findings on pieces that `fewer` took for
+// good. They may be on either sheet, and one record may have a sheet that the other lacks.
+spec fn has_more_bad_pieces(more: Batch, fewer: Batch) -> Bool {
+  more.size == fewer.size and every at in 0..min(more.samples.size, fewer.samples.size) {
+    defects.adds_bad_pieces(fewer.samples[at].findings, more.samples[at].findings)
+  }
+}
+
+// If `fewer` was rejected, so is `more`, unless it's still waiting for a sheet that `fewer` has.
+spec fn rejection_stands(fewer: Batch, before: Verdict, more: Batch, after: Verdict) -> Bool {
+  before != :decided(:rejected)
+    or after == :decided(:rejected)
+    or (after is :sample(_) and more.samples.size < fewer.samples.size)
+}
+
+// Finding another bad piece never turns a rejection into an acceptance, in `deliveries.inspect`.
+// This fails only if one of the records is refused.
+pub fn a_rejected_batch_stays_rejected(
+  policy: Policy,
+  standing: Standing,
+  fewer: Batch,
+  more: Batch,
+) -> ProofOnly<Bool> {
+  proved require has_more_bad_pieces(more, fewer)
+  claim if succeeds { result }
+
+  var one = copy standing, other = copy standing
+  before = deliveries.inspect(policy, edit one, fewer).inspection.verdict()
+  after = deliveries.inspect(policy, edit other, more).inspection.verdict()
+  proof no_sheet_has_fewer(policy.defects, fewer, more)
+  proof_only(rejection_stands(fewer, before, more, after))
+}
+
+// The same holds for the batch at `at` in a whole history, whatever comes after it.
+pub proof fn a_rejected_batch_stays_rejected_in_a_history(
+  policy: Policy,
+  start: Standing,
+  fewer: [Batch],
+  more: [Batch],
+  at: Int,
+) {
+  require 0 <= at < min(fewer.size, more.size), fewer[..at] == more[..at]
+  require has_more_bad_pieces(more[at], fewer[at])
+
+  claim if deliveries.inspect_all(policy, start, fewer) returns before
+      and deliveries.inspect_all(policy, start, more) returns after {
+    rejection_stands(
+      fewer[at],
+      before.reports[at].inspection.verdict(),
+      more[at],
+      after.reports[at].inspection.verdict(),
+    )
+  }
+
+  no_sheet_has_fewer(policy.defects, fewer[at], more[at])
+}
+
+proof fn no_sheet_has_fewer(catalog: Catalog, fewer: Batch, more: Batch) {
+  require has_more_bad_pieces(more, fewer)
+
+  claim every at in 0..min(more.samples.size, fewer.samples.size) {
+    if fewer.samples[at].examined == more.samples[at].examined {
+      bad_on_sheet(catalog, fewer, at).is_at_most(bad_on_sheet(catalog, more, at))
+    }
+  } by {
+    sheet = fewer.samples[at]
+    defects.more_bad_pieces_lower_no_count(
+      catalog,
+      sheet.examined,
+      sheet.findings,
+      more.samples[at].findings,
+    )
+  }
 }
