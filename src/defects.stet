@@ -51,6 +51,16 @@ pub spec fn Tally.plus(self, other: Tally) -> Tally {
   }
 }
 
+pub spec fn Tally.minus(self, other: Tally) -> Tally {
+  Tally {
+    critical: @critical - other.critical,
+    major: @major - other.major,
+    minor: @minor - other.minor,
+  }
+}
+
+pub spec fn Tally.total(self) -> Int { @critical + @major + @minor }
+
 pub spec fn Tally.is_at_most(self, other: Tally) -> Bool {
   @critical <= other.critical and @major <= other.major and @minor <= other.minor
 }

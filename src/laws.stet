@@ -4,6 +4,7 @@ import ./deliveries { Batch }
 import ./inspections { Inspection, Verdict }
 import ./plans { Plan }
 import ./policies { Policy }
+import ./specs/judgments
 import ./specs/records { bad_on_sheet }
 import ./switching { Standing }
 
@@ -32,6 +33,10 @@ fn final_verdict(plan: Plan, batch_size: Positive, draw: Draw) -> Verdict {
   require draw.first.total() <= plan.first_size(batch_size)
   require draw.second.total() <= plan.second_size(batch_size)
   claim succeeds and result is :decided(_)
+
+  // This is the outcome that the chance of acceptance counts by.
+  claim succeeds
+    and result == :decided(judgments.outcome(plan, draw.first.tally(), draw.second.tally()))
 
   var inspection = Inspection.new(plan, batch_size)
   if inspection.verdict() is :sample(size) { inspection.add(Sample { size, bad: draw.first }) }
