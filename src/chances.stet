@@ -6,6 +6,8 @@
 import big { Integer }
 import ./defects { Counts, Positive, Severity }
 import ./plans { Limit, Plan, Stage }
+import ./proofs/factorials { binomial }
+import ./specs/placings { falling_power }
 
 // An exact fraction from 0 to 1, which may not be in lowest terms.
 pub type Chance { pub readonly numerator: Integer, pub readonly denominator: Integer }
@@ -145,15 +147,25 @@ fn Draws.place(self, choices: Choices, bad: Int) -> Integer {
 
 // Returns n↓k. Multiplying halves of a similar length is much faster than a factor at a time.
 fn falling(n: Int, k: Size) -> Integer {
+  claim result.value() == falling_power(n, k)
+
   if k == 0 { return Integer.from_int(1) }
   if k == 1 { return Integer.from_int(n) }
+  proof factorials.falling_splits(n, k / 2, k - k / 2)
   falling(n, k / 2).mul(falling(n - k / 2, k - k / 2))
 }
 
 // Returns n choose 0, n choose 1 and so on, up to n choose `most` or n choose n.
 fn binomials(n: Size, most: Size) -> List<Integer> {
+  claim result.size == min(n, most) + 1
+  claim every k, ways in result { ways.value() == binomial(n, k) }
+
   var row: List<Integer> = [Integer.from_int(1)]
   for k in 1..=min(n, most) {
+    invariant row.size == k
+    invariant every done, ways in row { ways.value() == binomial(n, done) }
+
+    proof factorials.binomial_ratio(n, k)
     division =
       row[k - 1].mul_int(n - k + 1).div_rem_floor(Integer.from_int(k)) else panic("k isn't 0")
     row.push(division.quotient)

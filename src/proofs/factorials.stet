@@ -1,4 +1,4 @@
-// Facts about falling factorials, and about the placings that they count.
+// Facts about falling factorials and binomial coefficients, and the placings that they count.
 import ../specs/placings { Layout, falling_power }
 
 // n↓(a + b) = n↓a × (n - a)↓b.
@@ -17,6 +17,26 @@ pub proof fn falling_sign(n: Int, k: Int) {
   claim if k <= n { falling_power(n, k) > 0 } else { falling_power(n, k) == 0 }
 
   if k > 0 { falling_sign(n, k - 1) }
+}
+
+// n choose k, by Pascal's triangle.
+pub spec fn binomial(n: Int, k: Int) -> Int {
+  claim if k < 0 or k > max(n, 0) { result == 0 }
+  claim if k == 0 { result == 1 }
+
+  if n <= 0 { Int(k == 0) } else { binomial(n - 1, k - 1) + binomial(n - 1, k) }
+}
+
+// Each coefficient in a row follows from the one before it.
+pub proof fn binomial_ratio(n: Int, k: Int) {
+  require n >= 0
+  decreases n
+  claim binomial(n, k) * k == binomial(n, k - 1) * (n - k + 1)
+
+  if n > 0 {
+    binomial_ratio(n - 1, k)
+    binomial_ratio(n - 1, k - 1)
+  }
 }
 
 pub spec fn is_sound(layout: Layout) -> Bool {
