@@ -3,11 +3,14 @@
 //
 // In these comments, n↓k is the falling factorial n × (n - 1) × … with k factors: the number of
 // ways to put k distinct pieces in n places.
+part proofs/choices
+
 import big { Integer }
 import ./defects { Counts, Positive, Severity }
 import ./plans { Limit, Plan, Stage }
-import ./proofs/factorials { binomial }
-import ./specs/placings { falling_power }
+import ./proofs/factorials { binomial, is_sound }
+import ./proofs/groups { Group, all_within, by_first, by_second, within }
+import ./specs/placings { Layout, falling_power }
 
 // An exact fraction from 0 to 1, which may not be in lowest terms.
 pub type Chance { pub readonly numerator: Integer, pub readonly denominator: Integer }
@@ -63,6 +66,8 @@ fn ceilings(stage: Stage, ceiling: fn(Limit) -> Size) -> Counts {
 
 // The ways to draw two samples from a batch. They're counted out of batch_size↓factors.
 type Draws { batch_size: Positive, bad: Counts, first_size: Size, second_size: Size, factors: Size }
+  claim @bad.total() <= @batch_size and @first_size + @second_size <= @batch_size
+  claim @factors >= min(@first_size + @second_size, @bad.total())
 
 // For each (x, y), the number of ways to choose x bad pieces for the first sample and y for the
 // second.
@@ -74,6 +79,8 @@ fn Draws.ways_within(self, first_most: Counts, total_most: Counts) -> Integer {
   var choices: Choices = Map.of_pairs([((0, 0), Integer.from_int(1))])
   var limited = 0
   for severity in Severity.all {
+    invariant @fits(choices.entry_list(), limited)
+
     bad = @bad.of(severity)
 
     // Pieces that can't go over either ceiling might as well be good. This keeps it quick when a
@@ -92,24 +99,54 @@ fn Draws.ways_within(self, first_most: Counts, total_most: Counts) -> Integer {
 
 // The choices among one severity's `bad` pieces.
 fn Draws.choose(self, bad: Size, first_most: Size, total_most: Size) -> Choices {
+  spec group = Group { bad, first_most, total_most }
+  claim @fits(result.entry_list(), bad) and @stands_for(result.entry_list(), group)
+
   var choices: Choices = Map()
   for x, for_first in binomials(bad, min(min(first_most, total_most), @first_size)) {
+    invariant @has_chosen_up_to(choices.entry_list(), group, x, 0)
+
     for y, for_second in binomials(bad - x, min(total_most - x, @second_size)) {
+      invariant @has_chosen_up_to(choices.entry_list(), group, x, y)
+
       choices[(x, y)] = for_first.mul(for_second)
     }
+
+    proof row_is_complete(self, choices.entry_list(), group, x)
   }
 
+  proof rows_are_complete(self, choices.entry_list(), group)
   choices
 }
 
 // Pairs each of one set's choices with each of the other's, if they fit in the samples together.
 fn Draws.combine(self, ours: Choices, theirs: Choices) -> Choices {
+  spec our_list = ours.entry_list()
+  spec their_list = theirs.entry_list()
+  claim @fits_both(result.entry_list(), our_list, their_list)
+  claim @has_paired(result.entry_list(), our_list, their_list, [])
+
   var choices: Choices = Map()
   for (our_x, our_y), our_ways in ours {
+    invariant @fits_both(choices.entry_list(), our_list, their_list)
+    invariant @has_paired(choices.entry_list(), our_list, their_list, _rest.entry_list())
+
+    spec our = Choice { key: (our_x, our_y), value: our_ways }
+    spec start = choices.entry_list()
     for (their_x, their_y), their_ways in theirs {
-      if our_x + their_x > @first_size or our_y + their_y > @second_size { continue }
-      edit ways = choices.get_or_insert((our_x + their_x, our_y + their_y), Integer.from_int(0))
+      invariant @fits_both(choices.entry_list(), our_list, their_list)
+      invariant @has_paired_one(choices.entry_list(), start, our, their_list, _rest.entry_list())
+
+      key = (our_x + their_x, our_y + their_y)
+      if key.0 > @first_size or key.1 > @second_size {
+        proof overfull_weighs_nothing(self, key)
+        continue
+      }
+
+      spec before = choices.entry_list()
+      edit ways = choices.get_or_insert(key, Integer.from_int(0))
       ways = ways.add(our_ways.mul(their_ways))
+      proof weight_grows(before, choices.entry_list(), key, our_ways.value() * their_ways.value())
     }
   }
 
@@ -124,22 +161,42 @@ fn Draws.combine(self, ours: Choices, theirs: Choices) -> Choices {
 // Swapping n and D in the last two terms doesn't change their ratio, so this uses whichever way
 // round has fewer factors.
 fn Draws.place(self, choices: Choices, bad: Int) -> Integer {
+  proved require @fits(choices.entry_list(), bad), 0 <= bad <= @bad.total()
+  spec layout = @layout(bad)
+  claim result.value() * falling_power(@batch_size, bad)
+    == weigh(choices.entry_list(), layout, [], 0, 0) * falling_power(@batch_size, @factors)
+
   sampled = @first_size + @second_size
   fewer = min(sampled, bad)
   rest = @batch_size - max(sampled, bad)
 
   var by_total = List<Integer>()
   for (x, y), ways in choices {
+    invariant by_total.size <= fewer + 1
+    invariant series(by_total, rest, fewer) + weigh_swapped(_rest.entry_list(), layout)
+      == weigh_swapped(choices.entry_list(), layout)
+
+    spec before = by_total
     by_total.grow_to(x + y + 1, Integer.from_int(0))
     placed = ways.mul(falling(@first_size, x)).mul(falling(@second_size, y))
     by_total[x + y] = by_total[x + y].add(placed)
+    proof series_grows(before, by_total, x + y, placed.value(), rest, fewer)
   }
 
   // This is the sum of by_total[t] × rest↓(fewer - t), by Horner's rule, so that the long product
   // that the terms share is only worked out once.
   var sum = Integer.from_int(0)
-  for total, ways in by_total { sum = sum.mul_int(rest - (fewer - total)).add(ways) }
+  for total, ways in by_total {
+    invariant sum.value() * falling_power(rest, fewer - (total - 1))
+      == series(by_total[..total], rest, fewer)
+
+    sum = sum.mul_int(rest - (fewer - total)).add(ways)
+  }
+
   shared_factors = falling(rest, fewer - (by_total.size - 1))
+  prove sum.value() * shared_factors.value() == weigh_swapped(choices.entry_list(), layout)
+  proof swap_keeps_share(self, choices.entry_list(), bad)
+  proof factorials.falling_splits(@batch_size, fewer, @factors - fewer)
 
   // That's out of batch_size↓fewer, and the answer is out of batch_size↓factors.
   sum.mul(shared_factors).mul(falling(@batch_size - fewer, @factors - fewer))

@@ -51,6 +51,13 @@ pub proof fn none_within(layout: Layout, group: Group, later: [Group], x: Int, y
   }
 }
 
+pub proof fn overfull(layout: Layout, groups: [Group], x: Int, y: Int) {
+  require is_sound(layout), x > layout.first or y > layout.second
+  claim all_within(layout, groups, x, y) == 0
+
+  none_within(layout, Group { bad: 0, first_most: 0, total_most: 0 }, groups, x, y)
+}
+
 // The placings that send none of the group to the first sample, and fewer than `end` to the second.
 pub spec fn by_second(
   layout: Layout,
