@@ -9,7 +9,8 @@ import big { Integer }
 import ./defects { Counts, Positive, Severity }
 import ./plans { Limit, Plan, Stage }
 import ./proofs/factorials { binomial, is_sound }
-import ./proofs/groups { Group, all_within, by_first, by_second, within }
+import ./proofs/groups { Group, all_within, by_first, by_second, groups_of, within }
+import ./proofs/waiving { is_waived, pieces_in }
 import ./specs/placings { Layout, falling_power }
 
 // An exact fraction from 0 to 1, which may not be in lowest terms.
@@ -76,24 +77,46 @@ type Choices = Map<(Int, Int), Integer>
 // Counts the draws with at most `first_most` bad pieces in the first sample, and at most
 // `total_most` in the two together.
 fn Draws.ways_within(self, first_most: Counts, total_most: Counts) -> Integer {
+  spec all = groups_of(@bad.tally(), first_most.tally(), total_most.tally())
+  spec placings = all_within(@layout(@bad.total()), all, 0, 0)
+  claim result.value() * falling_power(@batch_size, @bad.total())
+    == placings * falling_power(@batch_size, @factors)
+
   var choices: Choices = Map.of_pairs([((0, 0), Integer.from_int(1))])
   var limited = 0
-  for severity in Severity.all {
+  proof starts_with_all(self, choices.entry_list(), all)
+  for at, severity in Severity.all {
+    invariant limited >= 0 and limited + pieces_in(all[at..]) <= @bad.total()
     invariant @fits(choices.entry_list(), limited)
+    invariant @completions(choices.entry_list(), limited, all[at..]) == placings
 
     bad = @bad.of(severity)
+    prove all[at]
+      == Group { bad, first_most: first_most.of(severity), total_most: total_most.of(severity) }
+    spec before = choices.entry_list()
 
     // Pieces that can't go over either ceiling might as well be good. This keeps it quick when a
     // plan waives a severity by giving it huge limits.
     if first_most.of(severity) >= min(bad, @first_size)
         and total_most.of(severity) >= min(bad, @first_size + @second_size) {
+      proof skipping_keeps_completions(self, before, limited, all[at..])
       continue
     }
 
+    theirs = @choose(bad, first_most.of(severity), total_most.of(severity))
+    choices = @combine(choices, theirs)
+    proof pairing_keeps_completions(
+      self,
+      before,
+      theirs.entry_list(),
+      choices.entry_list(),
+      limited,
+      all[at..],
+    )
     limited += bad
-    choices = @combine(choices, @choose(bad, first_most.of(severity), total_most.of(severity)))
   }
 
+  proof factorials.falling_splits(@batch_size, limited, @bad.total() - limited)
   @place(choices, limited)
 }
 

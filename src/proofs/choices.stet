@@ -253,3 +253,102 @@ proof fn series_grows(
     )
   }
 }
+
+// The placings of the whole batch that make one of these choices among `limited` pieces, and keep
+// `later` within their ceilings. The batch's other bad pieces were waived, and may go anywhere.
+spec fn Draws.completions(self, choices: [Choice], limited: Int, later: [Group]) -> Int {
+  kept = limited + pieces_in(later)
+  weigh(choices, @layout(kept), later, 0, 0)
+    * falling_power(@batch_size - kept, @bad.total() - kept)
+}
+
+proof fn starts_with_all(draws: Draws, choices: [Choice], all: [Group]) {
+  require choices.size == 1, choices[0].key == (0, 0), choices[0].value.value() == 1
+  require pieces_in(all) == draws.bad.total()
+  claim draws.completions(choices, 0, all) == all_within(draws.layout(draws.bad.total()), all, 0, 0)
+}
+
+proof fn skipping_keeps_completions(
+  draws: Draws,
+  choices: [Choice],
+  limited: Int,
+  groups: [Group],
+) {
+  require groups.size > 0, is_waived(draws.layout(0), groups[0], 0, 0)
+  require draws.fits(choices, limited), limited + pieces_in(groups) <= draws.bad.total()
+  claim draws.completions(choices, limited, groups[1..])
+    == draws.completions(choices, limited, groups)
+
+  kept = limited + pieces_in(groups[1..])
+  waived_in_each(draws, choices, limited, groups)
+  factorials.falling_splits(
+    draws.batch_size - kept,
+    groups[0].bad,
+    draws.bad.total() - kept - groups[0].bad,
+  )
+}
+
+proof fn waived_in_each(draws: Draws, choices: [Choice], limited: Int, groups: [Group]) {
+  require groups.size > 0, is_waived(draws.layout(0), groups[0], 0, 0), draws.fits(choices, limited)
+  decreases choices.size
+
+  spec kept = limited + pieces_in(groups[1..])
+  claim weigh(choices, draws.layout(kept + groups[0].bad), groups, 0, 0)
+    == weigh(choices, draws.layout(kept), groups[1..], 0, 0)
+      * falling_power(draws.batch_size - kept, groups[0].bad)
+
+  if choices.last() is some(last) {
+    waived_in_each(draws, choices[..choices.size - 1], limited, groups)
+    waiving.waived_group(draws.layout(kept), groups[0], groups[1..], last.key.0, last.key.1)
+  }
+}
+
+proof fn pairing_keeps_completions(
+  draws: Draws,
+  ours: [Choice],
+  theirs: [Choice],
+  paired: [Choice],
+  limited: Int,
+  groups: [Group],
+) {
+  require groups.size > 0, groups[0].bad >= 0, draws.fits(ours, limited)
+  require draws.stands_for(theirs, groups[0]), draws.has_paired(paired, ours, theirs, [])
+  claim draws.completions(paired, limited + groups[0].bad, groups[1..])
+    == draws.completions(ours, limited, groups)
+
+  layout = draws.layout(limited + pieces_in(groups))
+  paired_in_each(draws, ours, theirs, limited, layout, groups[0], groups[1..])
+  prove [groups[0]] + groups[1..] == groups
+  prove weigh(paired, layout, groups[1..], 0, 0) == weigh(ours, layout, groups, 0, 0)
+}
+
+proof fn paired_in_each(
+  draws: Draws,
+  ours: [Choice],
+  theirs: [Choice],
+  limited: Int,
+  layout: Layout,
+  group: Group,
+  later: [Group],
+) {
+  require draws.has_samples_of(layout), draws.fits(ours, limited), draws.stands_for(theirs, group)
+  decreases ours.size
+  claim weigh_pairs(ours, theirs, layout, later) == weigh(ours, layout, [group] + later, 0, 0)
+
+  if ours.last() is some(last) {
+    (x, y) = last.key
+    paired_in_each(draws, ours[..ours.size - 1], theirs, limited, layout, group, later)
+    factor_out(last, theirs, layout, later)
+    prove weigh(theirs, layout, later, x, y) == within(layout, group, later, x, y)
+    prove ([group] + later)[1..] == later
+    prove all_within(layout, [group] + later, x, y) == within(layout, group, later, x, y)
+  }
+}
+
+proof fn factor_out(our: Choice, theirs: [Choice], layout: Layout, later: [Group]) {
+  decreases theirs.size
+  claim weigh_with(our, theirs, layout, later)
+    == our.value.value() * weigh(theirs, layout, later, our.key.0, our.key.1)
+
+  if theirs.size > 0 { factor_out(our, theirs[..theirs.size - 1], layout, later) }
+}

@@ -1,5 +1,6 @@
 // Counts the placings that stay within some ceilings, one severity at a time. A whole severity's
 // pieces can be sent to their samples at once by binomial coefficients, as the code does it.
+import ../defects { Tally }
 import ../specs/placings { Layout, falling_power }
 import ./factorials { binomial, good_pieces, is_sound, with_more_bad }
 
@@ -29,6 +30,14 @@ pub spec fn Group.sent(self, count: Int, x: Int, y: Int) -> Group {
 
 pub spec fn all_within(layout: Layout, groups: [Group], x: Int, y: Int) -> Int {
   if groups.size == 0 { layout.ways(x, y) } else { within(layout, groups[0], groups[1..], x, y) }
+}
+
+pub spec fn groups_of(bad: Tally, first_most: Tally, total_most: Tally) -> List<Group> {
+  [
+    Group { bad: bad.minor, first_most: first_most.minor, total_most: total_most.minor },
+    Group { bad: bad.major, first_most: first_most.major, total_most: total_most.major },
+    Group { bad: bad.critical, first_most: first_most.critical, total_most: total_most.critical },
+  ]
 }
 
 // Nothing counts once a sample is overfull or a ceiling has been passed.
