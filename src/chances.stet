@@ -8,13 +8,17 @@ part proofs/choices
 import big { Integer }
 import ./defects { Counts, Positive, Severity }
 import ./plans { Limit, Plan, Stage }
+import ./proofs/bounds
+import ./proofs/inclusion
 import ./proofs/factorials { binomial, is_sound }
 import ./proofs/groups { Group, all_within, by_first, by_second, groups_of, within }
 import ./proofs/waiving { is_waived, pieces_in }
-import ./specs/placings { Layout, falling_power }
+import ./specs/judgments
+import ./specs/placings { Layout, accepted_placings, falling_power }
 
 // An exact fraction from 0 to 1, which may not be in lowest terms.
 pub type Chance { pub readonly numerator: Integer, pub readonly denominator: Integer }
+  claim 0 <= @numerator.value() <= @denominator.value() and @denominator.value() > 0
 
 // Returns the nearest float, which can be 0 or 1 even if the exact chance isn't.
 pub fn Chance.to_float(self) -> F64 {
@@ -30,6 +34,15 @@ pub TooManyBad is Shown {
 // `bad` is the number of bad pieces in the whole batch. A borderline batch counts as accepted.
 pub fn acceptance(plan: Plan, batch_size: Positive, bad: Counts) -> Chance {
   claim fails == (bad.total() > batch_size)
+
+  // It's the share of all placings of the bad pieces that the inspection accepts.
+  claim if succeeds {
+    result.numerator.value() * falling_power(batch_size, bad.total())
+      == accepted_placings(plan, batch_size, bad.tally()) * result.denominator.value()
+  }
+
+  // A batch with no bad piece is sure to be accepted.
+  claim if succeeds and bad.total() == 0 { result.numerator.value() == result.denominator.value() }
 
   if bad.total() > batch_size { fail TooManyBad { bad: bad.total(), batch_size } }
 
@@ -54,7 +67,24 @@ pub fn acceptance(plan: Plan, batch_size: Positive, bad: Counts) -> Chance {
   numerator = first_only.ways_within(accepts_first, accepts_first)
     .add(both.ways_within(survives_first, survives_last))
     .sub(both.ways_within(accepts_first, survives_last))
-  Chance { numerator, denominator: falling(batch_size, both.factors) }
+  denominator = falling(batch_size, both.factors)
+  proof {
+    prove both.layout(bad.total()) == placings.layout_of(plan, batch_size, bad.total())
+    prove accepts_first.tally() == judgments.most_accepted(plan.first)
+    prove survives_first.tally() == judgments.most_tolerated(plan.first)
+    prove survives_last.tally() == judgments.most_tolerated(plan.second else plan.first)
+    inclusion.three_counts_suffice(plan, batch_size, bad.tally())
+    factorials.falling_sign(batch_size, both.factors)
+    bounds.fraction_is_a_share(
+      plan,
+      batch_size,
+      bad.tally(),
+      numerator.value(),
+      denominator.value(),
+    )
+  }
+
+  Chance { numerator, denominator }
 }
 
 fn ceilings(stage: Stage, ceiling: fn(Limit) -> Size) -> Counts {
@@ -78,9 +108,9 @@ type Choices = Map<(Int, Int), Integer>
 // `total_most` in the two together.
 fn Draws.ways_within(self, first_most: Counts, total_most: Counts) -> Integer {
   spec all = groups_of(@bad.tally(), first_most.tally(), total_most.tally())
-  spec placings = all_within(@layout(@bad.total()), all, 0, 0)
+  spec wanted = all_within(@layout(@bad.total()), all, 0, 0)
   claim result.value() * falling_power(@batch_size, @bad.total())
-    == placings * falling_power(@batch_size, @factors)
+    == wanted * falling_power(@batch_size, @factors)
 
   var choices: Choices = Map.of_pairs([((0, 0), Integer.from_int(1))])
   var limited = 0
@@ -88,7 +118,7 @@ fn Draws.ways_within(self, first_most: Counts, total_most: Counts) -> Integer {
   for at, severity in Severity.all {
     invariant limited >= 0 and limited + pieces_in(all[at..]) <= @bad.total()
     invariant @fits(choices.entry_list(), limited)
-    invariant @completions(choices.entry_list(), limited, all[at..]) == placings
+    invariant @completions(choices.entry_list(), limited, all[at..]) == wanted
 
     bad = @bad.of(severity)
     prove all[at]

@@ -133,3 +133,14 @@ pub proof fn is_a_share(plan: Plan, batch_size: Int, bad: Tally) {
   never_rises(plan, batch_size, Tally {}, bad)
   factorials.falling_sign(batch_size, bad.total())
 }
+
+// Any fraction that equals the share of accepted placings is from 0 to 1 too.
+pub proof fn fraction_is_a_share(plan: Plan, batch_size: Int, bad: Tally, top: Int, bottom: Int) {
+  require is_natural(bad), bad.total() <= batch_size, bottom > 0
+  require top * falling_power(batch_size, bad.total())
+    == accepted_placings(plan, batch_size, bad) * bottom
+  claim 0 <= top <= bottom
+  claim if bad.total() == 0 { top == bottom }
+
+  is_a_share(plan, batch_size, bad)
+}
