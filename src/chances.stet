@@ -75,13 +75,8 @@ pub fn acceptance(plan: Plan, batch_size: Positive, bad: Counts) -> Chance {
     prove survives_last.tally() == judgments.most_tolerated(plan.second else plan.first)
     inclusion.three_counts_suffice(plan, batch_size, bad.tally())
     factorials.falling_sign(batch_size, both.factors)
-    bounds.fraction_is_a_share(
-      plan,
-      batch_size,
-      bad.tally(),
-      numerator.value(),
-      denominator.value(),
-    )
+    share = bounds.Fraction { top: numerator.value(), bottom: denominator.value() }
+    bounds.fraction_is_a_share(share, plan, batch_size, bad.tally())
   }
 
   Chance { numerator, denominator }

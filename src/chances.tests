@@ -114,6 +114,26 @@ test "real batch sizes agree with an outside calculation" {
     == 0.5958943877698925
 }
 
+test "the chance falls from 1 to 0 as a batch's pieces turn bad one by one" {
+  severity = each(Severity.all)
+  var before = 1.0
+  for count in 0..=40 {
+    chance = acceptance(double_plan(), 40, counts_in(List.filled(count, some(severity)))).to_float()
+    expect 0.0 <= chance <= before and (count > 0 or chance == 1.0)
+    before = chance
+  }
+
+  expect before == 0.0
+}
+
+// `to_float` rests on a division that has no claims, so its panic is only ruled out by tests.
+test "a fraction whose parts are too large for a float still converts" {
+  waived = (1_000_000, 1_000_001)
+  plan = Plan { first: stage(2000, (0, 1), waived) }
+  expect acceptance(plan, 1 << 56, Counts { minor: 1 << 55 }).to_float() == 1.0
+  expect acceptance(plan, 1 << 56, Counts { major: 1 << 55 }).to_float() == 0.0
+}
+
 test "a severity that's waived by huge limits is ignored, and quickly" {
   waived = (1_000_000, 1_000_001)
   plan = Plan { first: stage(5000, (1, 4), waived), second: stage(5000, (4, 5), waived) }

@@ -1,9 +1,11 @@
 // Rules that compare two whole inspections. The prover checks them, and nothing calls them.
+import ./chances { Chance }
 import ./defects { Catalog, Counts, Positive, Sample }
 import ./deliveries { Batch }
 import ./inspections { Inspection, Verdict }
 import ./plans { Plan }
 import ./policies { Policy }
+import ./proofs/bounds { Fraction, is_the_share }
 import ./specs/judgments
 import ./specs/records { bad_on_sheet }
 import ./switching { Standing }
@@ -117,4 +119,45 @@ proof fn no_sheet_has_fewer(catalog: Catalog, fewer: Batch, more: Batch) {
       more.samples[at].findings,
     )
   }
+}
+
+// The chance of acceptance never rises when a batch has more bad pieces, of any severities.
+pub proof fn more_bad_pieces_never_raise_the_chance(
+  plan: Plan,
+  batch_size: Positive,
+  fewer: Counts,
+  more: Counts,
+) {
+  require fewer.is_at_most(more)
+
+  claim if chances.acceptance(plan, batch_size, fewer) returns high
+      and chances.acceptance(plan, batch_size, more) returns low {
+    is_no_likelier(low, high)
+  }
+
+  prove every high: Chance, low: Chance {
+    if more.total() <= batch_size
+        and is_the_share(fraction(high), plan, batch_size, fewer.tally())
+        and is_the_share(fraction(low), plan, batch_size, more.tally()) {
+      is_no_likelier(low, high)
+    }
+  } by {
+    bounds.fraction_never_rises(
+      fraction(high),
+      fraction(low),
+      plan,
+      batch_size,
+      fewer.tally(),
+      more.tally(),
+    )
+  }
+}
+
+spec fn is_no_likelier(one: Chance, other: Chance) -> Bool {
+  one.numerator.value() * other.denominator.value()
+    <= other.numerator.value() * one.denominator.value()
+}
+
+spec fn fraction(chance: Chance) -> Fraction {
+  Fraction { top: chance.numerator.value(), bottom: chance.denominator.value() }
 }

@@ -134,13 +134,55 @@ pub proof fn is_a_share(plan: Plan, batch_size: Int, bad: Tally) {
   factorials.falling_sign(batch_size, bad.total())
 }
 
-// Any fraction that equals the share of accepted placings is from 0 to 1 too.
-pub proof fn fraction_is_a_share(plan: Plan, batch_size: Int, bad: Tally, top: Int, bottom: Int) {
-  require is_natural(bad), bad.total() <= batch_size, bottom > 0
-  require top * falling_power(batch_size, bad.total())
-    == accepted_placings(plan, batch_size, bad) * bottom
-  claim 0 <= top <= bottom
-  claim if bad.total() == 0 { top == bottom }
+pub spec data Fraction { top: Int, bottom: Int }
+
+// The fraction equals the share of the bad pieces' placings that are accepted.
+pub spec fn is_the_share(share: Fraction, plan: Plan, batch_size: Int, bad: Tally) -> Bool {
+  share.bottom > 0
+    and share.top * falling_power(batch_size, bad.total())
+      == accepted_placings(plan, batch_size, bad) * share.bottom
+}
+
+pub proof fn fraction_is_a_share(share: Fraction, plan: Plan, batch_size: Int, bad: Tally) {
+  require is_natural(bad), bad.total() <= batch_size, is_the_share(share, plan, batch_size, bad)
+  claim 0 <= share.top <= share.bottom
+  claim if bad.total() == 0 { share.top == share.bottom }
 
   is_a_share(plan, batch_size, bad)
+}
+
+pub proof fn fraction_never_rises(
+  high: Fraction,
+  low: Fraction,
+  plan: Plan,
+  batch_size: Int,
+  fewer: Tally,
+  more: Tally,
+) {
+  require is_natural(fewer), fewer.is_at_most(more), more.total() <= batch_size
+  require is_the_share(high, plan, batch_size, fewer), is_the_share(low, plan, batch_size, more)
+  claim low.top * high.bottom <= high.top * low.bottom
+
+  all = falling_power(batch_size, more.total())
+  extra = falling_power(batch_size - fewer.total(), more.total() - fewer.total())
+  never_rises(plan, batch_size, fewer, more)
+  factorials.falling_splits(batch_size, fewer.total(), more.total() - fewer.total())
+  factorials.falling_sign(batch_size, more.total())
+  prove high.top * all == accepted_placings(plan, batch_size, fewer) * extra * high.bottom
+  same_denominator(
+    high,
+    low,
+    accepted_placings(plan, batch_size, fewer) * extra,
+    accepted_placings(plan, batch_size, more),
+    all,
+  )
+}
+
+proof fn same_denominator(high: Fraction, low: Fraction, high_top: Int, low_top: Int, all: Int) {
+  require all > 0, high.bottom > 0, low.bottom > 0, low_top <= high_top
+  require high.top * all == high_top * high.bottom, low.top * all == low_top * low.bottom
+  claim low.top * high.bottom <= high.top * low.bottom
+
+  prove low_top * (low.bottom * high.bottom) <= high_top * (low.bottom * high.bottom)
+  prove low.top * high.bottom * all <= high.top * low.bottom * all
 }
