@@ -1,4 +1,5 @@
 // The text that the command prints.
+import big
 import printf
 import ./chances { Chance }
 import ./defects { Counts, Positive }
@@ -67,16 +68,33 @@ pub fn chance_text(chance: Chance, batch_size: Positive, level: Level, bad: Coun
 
 // Rounds to four places, but never passes off a likelihood as a certainty.
 fn percent_text(chance: Chance) -> Text {
+  claim (result == "0%") == (chance.numerator.value() == 0)
+  claim (result == "100%") == (chance.numerator.value() == chance.denominator.value())
+
+  proof chance.numerator.equals_by_value(chance.denominator)
   if chance.numerator.is_zero() { return "0%" }
   if chance.numerator == chance.denominator { return "100%" }
 
-  rounded = chance.numerator.mul_int(1_000_000).div_rounded(chance.denominator, :half_up)
-  millionths = rounded?.to_int() else panic("a chance is between 0 and 1")
+  millionths = nearest_millionths(chance)
   match millionths {
     0 => "under 0.0001%"
     1_000_000 => "over 99.9999%"
     else => "{millionths / 10_000}.{(millionths % 10_000).zero_pad(4)}%"
   }
+}
+
+fn nearest_millionths(chance: Chance) -> Int {
+  claim never panics except ["deep recursion"]
+  claim 0 <= result <= 1_000_000
+  claim big.is_rounded_quotient(
+    result,
+    chance.numerator.value() * 1_000_000,
+    chance.denominator.value(),
+    :half_up,
+  )
+
+  rounded = chance.numerator.mul_int(1_000_000).div_rounded(chance.denominator, :half_up)
+  rounded?.to_int() else panic("a chance is between 0 and 1")
 }
 
 fn pieces(count: Int) -> Text { count.with_noun("piece", "pieces") }
