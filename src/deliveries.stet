@@ -33,6 +33,19 @@ pub fn inspect(policy: Policy, edit standing: Standing, batch: Batch) -> Report 
   claim succeeds == follows_plan(policy, old standing.level, batch)
   claim if succeeds { is_report_of(result, policy, old standing.level, batch) }
 
+  // No more pieces are examined or asked for than the batch has.
+  claim if succeeds { result.inspection.examined <= batch.size }
+  claim if succeeds and result.inspection.verdict() is :sample(size) {
+    result.inspection.examined + size <= batch.size
+  }
+
+  // Only reduced inspection lets a batch through that's over its final acceptance numbers.
+  claim if succeeds
+      and result.level != :reduced
+      and result.inspection.verdict() is :decided(outcome) {
+    outcome == :rejected or result.inspection.plan.last().accepts(result.inspection.bad)
+  }
+
   // Only a decided batch affects the supplier's standing.
   claim if fails or result.inspection.verdict() is :sample(_) { standing == old standing }
 

@@ -57,6 +57,10 @@ pub fn Plan.last(self) -> Stage {
 
 // Returns true if a batch can end between an acceptance and a rejection number.
 pub fn Plan.leaves_a_gap(self) -> Bool {
+  claim result == any severity: Severity {
+    @last().limit(severity).reject > @last().limit(severity).accept + 1
+  }
+
   last = @last()
   Severity.all.any(severity => last.limit(severity).accept + 1 < last.limit(severity).reject)
 }
@@ -65,6 +69,8 @@ pub fn Plan.first_size(self, batch_size: Positive) -> Positive { min(@first.size
 
 // This is 0 if the plan has no second sample, or if the first one took the whole batch.
 pub fn Plan.second_size(self, batch_size: Positive) -> Size {
+  claim @first_size(batch_size) + result == min(@first.size + (@second?.size else 0), batch_size)
+
   second = @second else return 0
   min(second.size, batch_size - @first_size(batch_size))
 }
