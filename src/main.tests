@@ -78,6 +78,85 @@ test "inspect can start at another level" with scenarios {
   })
 }
 
+// The example policy's numbers for a batch of 60, copied out by hand: the size of each sample, and
+// the acceptance and rejection numbers for major pieces and then for minor ones.
+fn stages_for_60(level: Level) -> List<(Int, Int, Int, Int, Int)> {
+  match level {
+    :reduced => [(20, 1, 3, 2, 5)]
+    :normal => [(32, 0, 3, 2, 5), (28, 3, 4, 6, 7)]
+    :tightened => [(32, 0, 2, 1, 4), (28, 1, 2, 4, 5)]
+  }
+}
+
+type Few = Int where 0 <= it <= 3
+data Found { cracked: Few, stained: Few }
+
+// The cracked pieces are stained too, which mustn't count.
+fn sheet_json(size: Int, found: Found) -> Text {
+  var findings = List<Text>()
+  for piece in 1..=found.cracked + found.stained {
+    findings.push("\{\"piece\": {piece}, \"defect\": \"stain\"}")
+    if piece <= found.cracked {
+      findings.push("\{\"piece\": {piece}, \"defect\": \"crack\"}")
+    }
+  }
+
+  "\{\"examined\": {size}, \"findings\": [{findings.join(", ")}]}"
+}
+
+// `run` has a letter for each batch at this level: A if accepted, B if borderline, R if rejected.
+fn level_after(level: Level, run: Str) -> Level {
+  match level {
+    :reduced if not run.ends_with("A") => :normal
+    :normal if run.last_bytes(5).count("R") >= 2 => :tightened
+    :normal if run.ends_with("AAA") => :reduced
+    :tightened if run.ends_with("AA") => :normal
+    else => level
+  }
+}
+
+// No claim covers reading the files or printing, so this compares the whole command with a model.
+test "inspect prints what a plain model does" (start: Level, history: List<(Found, Found)>)
+    with scenarios {
+  var level = start, run = "", batches = List<Text>(), expected = ""
+  for number, (first, second) in history {
+    var sheets = List<Text>(), examined = 0, major = 0, minor = 0, letter = "B"
+    for at, (size, major_accept, major_reject, minor_accept, minor_reject) in stages_for_60(level) {
+      found = if at == 0 { first } else { second }
+      sheets.push(sheet_json(size, found))
+      examined += size
+      major += found.cracked
+      minor += found.stained
+      if major >= major_reject or minor >= minor_reject { letter = "R" }
+      if major <= major_accept and minor <= minor_accept { letter = "A" }
+      if letter != "B" { break }
+    }
+
+    batches.push("\{\"name\": \"{number}\", \"size\": 60, \"samples\": [{sheets.join(", ")}]}")
+    verdict = match letter {
+      "A" => "accept"
+      "B" => "accept, borderline"
+      else => "reject"
+    }
+
+    counts = "0 critical, {major} major, {minor} minor"
+    expected.add("{number}: {verdict} ({level.name}; examined {examined} of 60; {counts})\n")
+    run.add(letter)
+    next = level_after(level, run)
+    if next != level { run.clear() }
+    level = next
+  }
+
+  with_tool(() => {
+    // Good runs are shortened, so that a short history reaches every switch.
+    policy = example_json().replace(`row": 5`, `row": 2`).replace(`row": 10`, `row": 3`)
+    write_file("quick.json", policy)
+    write_file("b.json", "[{batches.join(", ")}]")
+    expect run_command("inspect quick.json b.json --level {start.name}")
+      == CommandResult { stdout: "{expected}level now: {level.name}\n" }
+  })
+}
+
 test "a batch's name can't forge a line of the report" with scenarios {
   with_tool(() => {
     write_file("b.json", `[{"name": "a: accept\nb\r\u001b[2K", "size": 9}]`)

@@ -32,5 +32,11 @@ expect_text out 'chance of acceptance: 90.4071%'
 expect_exit 2 "$PROGRAM" plan missing --batch 60
 expect_text err 'no such file or folder'
 
+# Output that can't be written is reported, and isn't taken for an answer.
+if [ -w /dev/full ]; then
+  expect_exit 3 sh -c '"$@" > /dev/full' sh "$PROGRAM" plan "$examples/policy.json" --batch 60
+  expect_text err 'the output is incomplete'
+fi
+
 expect_exit 0 "$PROGRAM" --help
 expect_text out usage
