@@ -70,8 +70,6 @@ pub fn acceptance(plan: Plan, batch_size: Positive, bad: Counts) -> Chance {
   denominator = falling(batch_size, both.factors)
   proof {
     prove both.layout(bad.total()) == placings.layout_of(plan, batch_size, bad.total())
-    prove accepts_first.tally() == judgments.most_accepted(plan.first)
-    prove survives_first.tally() == judgments.most_tolerated(plan.first)
     prove survives_last.tally() == judgments.most_tolerated(plan.second else plan.first)
     inclusion.three_counts_suffice(plan, batch_size, bad.tally())
     factorials.falling_sign(batch_size, both.factors)
@@ -112,12 +110,11 @@ fn Draws.ways_within(self, first_most: Counts, total_most: Counts) -> Integer {
   proof starts_with_all(self, choices.entry_list(), all)
   for at, severity in Severity.all {
     invariant limited >= 0 and limited + pieces_in(all[at..]) <= @bad.total()
-    invariant @fits(choices.entry_list(), limited)
+
+    // The choices so far, each completed in every way by the later severities, are all that count.
     invariant @completions(choices.entry_list(), limited, all[at..]) == wanted
 
     bad = @bad.of(severity)
-    prove all[at]
-      == Group { bad, first_most: first_most.of(severity), total_most: total_most.of(severity) }
     spec before = choices.entry_list()
 
     // Pieces that can't go over either ceiling might as well be good. This keeps it quick when a

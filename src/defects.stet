@@ -220,8 +220,4 @@ pub proof fn more_bad_pieces_lower_no_count(
     worst_rank(catalog, before, piece) == 0
       or worst_rank(catalog, before, piece) == worst_rank(catalog, after, piece)
   }
-
-  prove every severity: Severity {
-    pieces_at(catalog, size, before, severity) <= pieces_at(catalog, size, after, severity)
-  }
 }

@@ -54,15 +54,11 @@ proof fn any_piece_first(
 
   next = one_of(left.plus(piece))
   if next != piece {
+    // Then both sides send `next` before the rest, and it's enough to swap it with `piece`.
     prove next == one_of(left) and left.total() > 0
-    prove left.plus(piece).minus(next) == left.minus(next).plus(piece)
-    prove first.plus(next).plus(piece) == first.plus(piece).plus(next)
-    prove second.plus(next).plus(piece) == second.plus(piece).plus(next)
     any_piece_first(plan, layout, piece, left.minus(next), first.plus(next), second)
     any_piece_first(plan, layout, piece, left.minus(next), first, second.plus(next))
     any_piece_first(plan, layout, piece, left.minus(next), first, second)
-  } else {
-    prove left.plus(piece).minus(next) == left
   }
 }
 
@@ -90,11 +86,8 @@ proof fn one_more_piece(
     factorials.ways_of_one_more(layout, first.total(), second.total())
     factorials.ways_sign(with_more_bad(layout, 1), first.total() + 1, second.total())
     factorials.ways_sign(with_more_bad(layout, 1), first.total(), second.total() + 1)
-    factorials.ways_sign(with_more_bad(layout, 1), first.total(), second.total())
   } else {
     next = one_of(left)
-    prove first.plus(next).plus(piece) == first.plus(piece).plus(next)
-    prove second.plus(next).plus(piece) == second.plus(piece).plus(next)
     one_more_piece(plan, layout, piece, left.minus(next), first.plus(next), second)
     one_more_piece(plan, layout, piece, left.minus(next), first, second.plus(next))
     one_more_piece(plan, layout, piece, left.minus(next), first, second)
@@ -163,26 +156,7 @@ pub proof fn fraction_never_rises(
   require is_the_share(high, plan, batch_size, fewer), is_the_share(low, plan, batch_size, more)
   claim low.top * high.bottom <= high.top * low.bottom
 
-  all = falling_power(batch_size, more.total())
-  extra = falling_power(batch_size - fewer.total(), more.total() - fewer.total())
   never_rises(plan, batch_size, fewer, more)
   factorials.falling_splits(batch_size, fewer.total(), more.total() - fewer.total())
   factorials.falling_sign(batch_size, more.total())
-  prove high.top * all == accepted_placings(plan, batch_size, fewer) * extra * high.bottom
-  same_denominator(
-    high,
-    low,
-    accepted_placings(plan, batch_size, fewer) * extra,
-    accepted_placings(plan, batch_size, more),
-    all,
-  )
-}
-
-proof fn same_denominator(high: Fraction, low: Fraction, high_top: Int, low_top: Int, all: Int) {
-  require all > 0, high.bottom > 0, low.bottom > 0, low_top <= high_top
-  require high.top * all == high_top * high.bottom, low.top * all == low_top * low.bottom
-  claim low.top * high.bottom <= high.top * low.bottom
-
-  prove low_top * (low.bottom * high.bottom) <= high_top * (low.bottom * high.bottom)
-  prove low.top * high.bottom * all <= high.top * low.bottom * all
 }

@@ -174,8 +174,6 @@ proof fn weight_grows(before: [Choice], after: [Choice], key: (Int, Int), added:
 
   if before.find_where(choice => choice.key == key) is some(at) {
     prove after == before.with_item_at(at, after[at])
-  } else {
-    prove after == before + [after[before.size]]
   }
 }
 
@@ -318,8 +316,6 @@ proof fn pairing_keeps_completions(
 
   layout = draws.layout(limited + pieces_in(groups))
   paired_in_each(draws, ours, theirs, limited, layout, groups[0], groups[1..])
-  prove [groups[0]] + groups[1..] == groups
-  prove weigh(paired, layout, groups[1..], 0, 0) == weigh(ours, layout, groups, 0, 0)
 }
 
 proof fn paired_in_each(
@@ -340,8 +336,6 @@ proof fn paired_in_each(
     paired_in_each(draws, ours[..ours.size - 1], theirs, limited, layout, group, later)
     factor_out(last, theirs, layout, later)
     prove weigh(theirs, layout, later, x, y) == within(layout, group, later, x, y)
-    prove ([group] + later)[1..] == later
-    prove all_within(layout, [group] + later, x, y) == within(layout, group, later, x, y)
   }
 }
 

@@ -57,8 +57,6 @@ pub proof fn ways_sign(layout: Layout, x: Int, y: Int) {
   claim if x > layout.first or y > layout.second { layout.ways(x, y) == 0 }
 
   falling_sign(layout.first, x)
-  falling_sign(layout.second, y)
-  falling_sign(layout.unseen, layout.bad - x - y)
 }
 
 // One more bad piece can take the position of any good one, in either sample or in neither.

@@ -128,11 +128,6 @@ proof fn second_is_ignored(
       == outside * (layout.unseen - z)
     prove falling_power(layout.second, second.plus(piece).total()) * falling_power(layout.unseen, z)
       == outside * (layout.second - y)
-    rest = by_first_alone(layout.first, free - 1, most, others, first)
-    prove under(layout, most, total_most, others, first, second.plus(piece))
-      == outside * (layout.second - y) * rest
-    prove under(layout, most, total_most, others, first, second)
-      == outside * (layout.unseen - z) * rest
   } else {
     factorials.falling_sign(0, y)
   }
@@ -164,10 +159,4 @@ pub proof fn three_counts_suffice(plan: Plan, batch_size: Int, bad: Tally) {
   accepted_by_ceilings(plan, both, bad, bad, Tally {}, Tally {})
   second_is_ignored(both, accepts, bad, bad, Tally {}, Tally {})
   second_is_ignored(first_only, accepts, accepts, bad, Tally {}, Tally {})
-  prove under(first_only, accepts, accepts, bad, Tally {}, Tally {})
-    == placings_within(first_only, bad, accepts, accepts)
-  prove under(both, most_tolerated(plan.first), survives_last, bad, Tally {}, Tally {})
-    == placings_within(both, bad, most_tolerated(plan.first), survives_last)
-  prove under(both, accepts, survives_last, bad, Tally {}, Tally {})
-    == placings_within(both, bad, accepts, survives_last)
 }

@@ -48,7 +48,6 @@ pub proof fn waived_group(layout: Layout, group: Group, later: [Group], x: Int, 
 
   if x > layout.first or y > layout.second {
     groups.none_within(with_more_bad(layout, group.bad), group, later, x, y)
-    groups.overfull(layout, later, x, y)
   } else if group.bad > 0 {
     more = with_more_bad(layout, 1)
     waived_group(more, group.sent(1, 1, 0), later, x + 1, y)
