@@ -5,7 +5,9 @@
    once, at its worst severity, so it doesn't. That has an odd result. If a plan accepts 1 major and
    2 minor pieces, then 3 scratched pieces are rejected. But if one of the 3 is also cracked, they
    are 1 major and 2 minor, and are accepted. So another bad *piece* never undoes a rejection, but a
-   worse *defect* on a piece that was already bad can.
+   worse *defect* on a piece that was already bad can. It can raise the chance of acceptance too:
+   by the example policy, a batch of 2,000 with 101 minor pieces passes 94.8% of the time, and one
+   with 100 minor and 1 major 95.1%.
 2. **Should the limits shrink when a batch is smaller than its samples?** They don't. The whole
    batch is examined and judged by the table's numbers, so a batch of 1 piece with a minor defect
    passes a plan that accepts 1 minor piece. Small batches can be given a row of their own.
@@ -19,6 +21,8 @@
 4. A batch is judged by my company's plan for its size and the level in force.
 5. A poor run tightens inspection, and a rejected batch never relaxes it.
 6. The chance of acceptance that I'm told is that of the inspection that's really carried out.
+   It's from 0 to 1, and never rises when the batch has another bad piece.
+7. A report's counts are those of my sheets, and a decided batch counts once toward switching.
 
 ## Other rules that a user would notice
 - A sample is cut down to the pieces that are left. If the first takes the whole batch and leaves it
@@ -28,6 +32,7 @@
   borderline, which restores normal inspection. It counts as accepted in the chance of acceptance.
 - A policy is refused if a normal or tightened plan ends with such a gap, if a second sample's limits
   are below the first's, or if two rows overlap. A batch that no row covers is refused.
+- Nothing checks that a row's tightened plan is stricter than its normal or reduced one.
 - A sample has to be exactly the size requested, even if its first pieces already reject the batch.
   A sample after the decision, an unknown defect and an unknown field are refused too.
 - Each switch starts a clean record, so the rejection that ends reduced inspection doesn't count

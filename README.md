@@ -66,22 +66,47 @@ same steps for a recorded batch in one call. The library reads no files and uses
 
 Proved, for every input:
 - A piece with several defects counts once, at its worst severity.
-- Finding another bad piece never turns a rejection into an acceptance. This is proved in two
-  halves: a finding on a new piece lowers no count, and higher counts in either sample leave a
-  rejected batch rejected. A worse defect on a piece that was *already* bad is different: see the
-  first question in [NOTES.md](NOTES.md).
-- The samples requested never add up to more than the batch, and two samples always decide it.
-- The plan is the table's for the batch's size and level, and each verdict follows its numbers.
+- A report's counts are those of the batch's sheets, and its verdict follows the numbers of the
+  table's plan for the batch's size and level. Only reduced inspection accepts a batch that's over
+  those final acceptance numbers.
+- A batch is refused only if the table has no plan for it, its sheets aren't the ones that the plan
+  asks for, a finding names an unknown piece or defect, or it follows an undecided batch.
+- Each batch is judged at the level that the earlier ones earned. A decided batch counts once toward
+  switching, with its own outcome, and an undecided or refused one doesn't count.
 - The level switches exactly when the company's rule is met, one step at a time. A rejection never
   relaxes it.
+- The samples requested never add up to more than the batch, and two samples always decide it.
+- Finding another bad piece never turns a rejection into an acceptance. Add findings on good pieces
+  to either sheet of a rejected batch, and `inspect` and `inspect_all` still reject it, or refuse a
+  second sheet that's no longer called for. This is about that batch's own verdict, and not those of
+  later batches, whose level may change. A worse defect on a piece that was *already* bad is
+  different: see the first question in [NOTES.md](NOTES.md).
+- The chance of acceptance is exactly the share of all the ways to place the bad pieces in the batch
+  that the inspection accepts. It's from 0 to 1, it's 1 for a batch with no bad piece, and it never
+  rises when a good piece turns bad.
+- A chance is rounded to the nearest millionth, and is shown as 0% or 100% exactly when it's that.
+
+Where the proofs stop:
+- They start from the policy and the batches once they're read, and end at the reports and the
+  chance. They take the `big` library's claims about its arithmetic as given.
+- They cover the calls that return. That the program doesn't panic or run out of time or memory is
+  only tested, except that classifying a sample can't panic, and nor can rounding a chance, given
+  enough stack.
+- The chance supposes that samples are drawn at random.
 
 Only tested:
-- The chance of acceptance. It's compared exactly with running the real inspection on every order of
-  1,500 small batches, and with an outside calculation on large ones.
-- That `deliveries` passes each sample and outcome on to the proved parts.
-- Reading the files, and what the command prints.
+- Reading the files and the command line, and what the command prints, including a chance's digits.
+  The whole output of `inspect` is compared with a plain model on generated histories.
+- `Chance.to_float`. Its fraction is proved to be from 0 to 1, but its division has no proof.
+- That counting placings is the right definition of the chance. It's compared exactly with running
+  the real inspection on every order of 1,500 small batches, and with an outside calculation on
+  large ones.
 
 A policy's own consistency, such as that no two rows overlap, is checked each time it's read.
+
+The claims are at the top of each function, and those that compare two calls are in
+[src/laws.stet](src/laws.stet). [src/specs](src/specs) defines their terms. [src/proofs](src/proofs)
+has the lemmas for the chance, which you needn't read to know what's claimed.
 
 ## Speed
 

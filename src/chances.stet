@@ -9,9 +9,9 @@ import big { Integer }
 import ./defects { Counts, Positive, Severity }
 import ./plans { Limit, Plan, Stage }
 import ./proofs/bounds
-import ./proofs/inclusion
 import ./proofs/factorials { binomial, is_sound }
 import ./proofs/groups { Group, all_within, by_first, by_second, groups_of, within }
+import ./proofs/inclusion
 import ./proofs/waiving { is_waived, pieces_in }
 import ./specs/judgments
 import ./specs/placings { Layout, accepted_placings, falling_power }

@@ -1,4 +1,5 @@
-// Rules that compare two whole inspections. The prover checks them, and nothing calls them.
+// Rules that compare two inspections or two chances. The prover checks them, and nothing calls
+// them.
 import ./chances { Chance }
 import ./defects { Catalog, Counts, Positive, Sample }
 import ./deliveries { Batch }
