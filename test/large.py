@@ -3,11 +3,15 @@
 import json
 import os
 import subprocess
+import tempfile
 from fractions import Fraction
 from math import comb
 from pathlib import Path
 
-EXAMPLE = Path(__file__).parent.parent / "examples" / "policy.json"
+EXAMPLE = Path(__file__).resolve().parent.parent / "examples" / "policy.json"
+
+work = tempfile.TemporaryDirectory()
+os.chdir(work.name)
 
 
 def run(*arguments):

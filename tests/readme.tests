@@ -1,12 +1,8 @@
-import ./chances
-import ./defects { Counts, Finding }
-import ./helpers { example_json }
-import ./inspections { Inspection }
-import ./policies { Policy }
-import ./switching { Standing }
+import lots { Counts, Finding, Inspection, Policy, Standing }
+
+const policy_json: [u8] = embed "../examples/policy.json"
 
 test "the library example in README.md" {
-  policy_json = example_json()
   policy = Policy.parse(policy_json)
   var standing = Standing {}  // Keep one for each supplier. It starts at normal.
 
@@ -15,9 +11,9 @@ test "the library example in README.md" {
   expect inspection.verdict() == :sample(32)
 
   findings = [Finding { piece: 7, defect: "scratch" }, Finding { piece: 7, defect: "stain" }]
-  inspection.add(defects.classify(policy.defects, 32, findings))
+  inspection.add(lots.classify(policy.defects, 32, findings))
   expect inspection.verdict() == :decided(:accepted)
   if inspection.verdict() is :decided(outcome) { standing.record(policy.switching, outcome) }
 
-  expect chances.acceptance(plan, 400, Counts { critical: 400 }).to_float() == 0.0
+  expect lots.acceptance(plan, 400, Counts { critical: 400 }).to_float() == 0.0
 }

@@ -1,12 +1,7 @@
 // The text that the command prints.
 import big
+import lots { Chance, Counts, History, Level, Plan, Positive, Report, Severity, Stage, Verdict }
 import printf
-import ./chances { Chance }
-import ./defects { Counts, Positive }
-import ./deliveries { History, Report }
-import ./inspections { Verdict }
-import ./plans { Plan, Stage }
-import ./switching { Level }
 
 pub fn plan_text(plan: Plan, batch_size: Positive, level: Level) -> Text {
   var text = "{batch_text(batch_size, level)}\n"
@@ -25,7 +20,7 @@ fn batch_text(size: Positive, level: Level) -> Text { "batch of {size}, {level.n
 
 fn limits_text(stage: Stage) -> Text {
   var text = ""
-  for severity in reverse defects.Severity.all {
+  for severity in reverse Severity.all {
     limit = stage.limit(severity)
     text.add("  {severity.name}: accept up to {limit.accept}, reject from {limit.reject}\n")
   }

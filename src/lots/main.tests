@@ -1,9 +1,9 @@
 // These tests run the real main on a simulated machine.
 import tasks
 import server/scenarios { CommandResult, run_command, start_command, write_file }
-import ./helpers { example_json }
+import ../helpers { example_json }
 
-const example_batches: [u8] = embed "../examples/batches.json"
+const example_batches: [u8] = embed "../../examples/batches.json"
 
 fn with_tool(scene: fn()) {
   scenarios.run(main, autostart: false, files: [("policy.json", example_json())], scene)
@@ -236,7 +236,7 @@ test "damaged batches don't hang or crash the program" (position: u16, new_byte:
   source = damaged(example_batches, position, new_byte)
   _ = tasks.isolated(limits: tasks.Limits { cpu: :total(1s), memory: 1 << 28 }, () => {
     reports.history_text(
-      deliveries.inspect_all(policy, Standing {}, deliveries.parse_batches(source))
+      lots.inspect_all(policy, Standing {}, lots.parse_batches(source))
     ) catch e {
       "{e}"
     }

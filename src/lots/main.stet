@@ -1,14 +1,9 @@
 // The command that drives the library. It reads its files, prints an answer and saves nothing.
 import cli
 import io
+import lots { Counts, Level, Plan, Policy, Positive, Standing }
 import system
-import ./chances
-import ./defects { Counts, Positive }
-import ./deliveries
-import ./plans { Plan }
-import ./policies { Policy }
 import ./reports
-import ./switching { Level, Standing }
 
 // Accepts or rejects delivered batches by sampling.
 data Options { command: Command }
@@ -75,8 +70,8 @@ fn show_verdicts(policy_file: cli.File, file: cli.File, options: InspectOptions)
   policy = read_policy(policy_file)
   source = read_file(file)
   history = {
-    batches = deliveries.parse_batches(source)
-    deliveries.inspect_all(policy, Standing { level: options.level }, batches)
+    batches = lots.parse_batches(source)
+    lots.inspect_all(policy, Standing { level: options.level }, batches)
   } catch e {
     fail refusal(file, "{e}")
   }
@@ -87,7 +82,7 @@ fn show_verdicts(policy_file: cli.File, file: cli.File, options: InspectOptions)
 fn show_chance(file: cli.File, options: ChanceOptions) -> Text {
   plan = read_plan(file, options.batch, options.level)
   bad = Counts { critical: options.critical, major: options.major, minor: options.minor }
-  chance = chances.acceptance(plan, options.batch, bad) catch e {
+  chance = lots.acceptance(plan, options.batch, bad) catch e {
     fail Failure { problem: :refused, message: "{e}" }
   }
 
