@@ -7,7 +7,7 @@ the exact chance that a plan accepts a given batch.
 
 ## The command
 
-    stet build -o tmp/lots
+    stet build src/lots/main.stet -o tmp/lots
 
     $ tmp/lots plan examples/policy.json --batch 40 --level tightened
     batch of 40, tightened inspection
@@ -45,6 +45,11 @@ and then add each sample as you take it. `--level` is the level for the first ba
 
 ## The library
 
+Add it to a Stet project with `stet add PATH/TO/THIS/FOLDER acme/lots`, where `acme` is a scope that
+you choose. [lots.stet](lots.stet) lists all that you can call.
+
+    import acme/lots { Counts, Finding, Inspection, Policy, Standing }
+
     policy = Policy.parse(policy_json)
     var standing = Standing {}  // Keep one for each supplier. It starts at normal.
 
@@ -53,14 +58,14 @@ and then add each sample as you take it. `--level` is the level for the first ba
     expect inspection.verdict() == :sample(32)
 
     findings = [Finding { piece: 7, defect: "scratch" }, Finding { piece: 7, defect: "stain" }]
-    inspection.add(defects.classify(policy.defects, 32, findings))
+    inspection.add(lots.classify(policy.defects, 32, findings))
     expect inspection.verdict() == :decided(:accepted)
     if inspection.verdict() is :decided(outcome) { standing.record(policy.switching, outcome) }
 
-    expect chances.acceptance(plan, 400, Counts { critical: 400 }).to_float() == 0.0
+    expect lots.acceptance(plan, 400, Counts { critical: 400 }).to_float() == 0.0
 
-[src/readme.tests](src/readme.tests) runs this, and shows its imports. `deliveries.inspect` does the
-same steps for a recorded batch in one call. The library reads no files and uses no clock.
+[tests/readme.tests](tests/readme.tests) runs this. `lots.inspect` does the same steps for a
+recorded batch in one call. The library reads no files and uses no clock.
 
 ## How sure it is
 

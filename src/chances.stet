@@ -248,6 +248,7 @@ fn Draws.place(self, choices: Choices, bad: Int) -> Integer {
 }
 
 // Returns n↓k. Multiplying halves of a similar length is much faster than a factor at a time.
+// allow(may-not-terminate): each call halves k, so it goes at most 57 deep.
 fn falling(n: Int, k: Size) -> Integer {
   claim result.value() == falling_power(n, k)
 

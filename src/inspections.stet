@@ -81,7 +81,7 @@ pub fn Inspection.verdict(self) -> Verdict {
 }
 
 // Adds the sample that `verdict` asked for. Any other is refused, and changes nothing.
-pub fn Inspection.add(edit self, sample: Sample) {
+pub fn Inspection.add(edit self, sample: Sample) fails SampleError {
   claim succeeds == ((old self).verdict() == :sample(sample.size))
   claim if fails { self == old self }
   claim @plan == old @plan and @batch_size == old @batch_size

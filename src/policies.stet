@@ -43,13 +43,13 @@ pub NoPlan is Shown {
 
 // Reads a policy from JSON. An unknown field is refused, since a misspelled "second" or "to" would
 // otherwise change a plan without anyone noticing.
-pub fn Policy.parse(source: [u8]) -> Policy { json.decode_strict<Policy>(source) }
+pub fn Policy.parse(source: [u8]) -> Policy fails json.Error { json.decode_strict<Policy>(source) }
 
 spec fn is_in_range(batch_size: Int, row: Row) -> Bool {
   row.from <= batch_size <= (row.to else batch_size)
 }
 
-pub fn Policy.plan_for(self, batch_size: Positive, level: Level) -> Plan {
+pub fn Policy.plan_for(self, batch_size: Positive, level: Level) -> Plan fails NoPlan {
   claim succeeds == any row in @table { is_in_range(batch_size, row) }
   claim every row in @table {
     if is_in_range(batch_size, row) {
