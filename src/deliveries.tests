@@ -45,6 +45,19 @@ test "another bad piece on either sheet leaves a batch rejected" {
   expect verdict_of([sheet(32, 3)]) == :decided(:rejected)
 }
 
+// The level after one batch under reduced inspection, where the company allows a rejection.
+fn level_after_stains(stained: Size) -> Level {
+  var policy = example_policy()
+  policy.switching.reduced_to_normal = switching.PoorRun { rejected: 2, of_last: 5 }
+  findings = List.filled_by(stained, at => Finding { piece: at + 1, defect: "stain" })
+  delivered = batch("a", 40, [SampleSheet { examined: 3, findings }])
+  inspect_all(policy, Standing { level: :reduced }, [delivered]).standing.level
+}
+
+test "a rejected batch doesn't earn lighter inspection than a borderline one" {
+  expect level_after_stains(2).strictness >= level_after_stains(1).strictness
+}
+
 fn refusal(batches: [Batch]) -> Text {
   _ = inspect_all(example_policy(), Standing {}, batches) catch e { return "{e}" }
   "it was accepted"
