@@ -104,6 +104,26 @@ pub proof fn a_rejected_batch_stays_rejected_in_a_history(
   no_sheet_has_fewer(policy.defects, fewer[at], more[at])
 }
 
+// Finding another bad piece never earns a supplier lighter inspection of its next batch. This fails
+// only if one of the records is refused.
+pub fn a_worse_batch_never_earns_a_lighter_level(
+  policy: Policy,
+  standing: Standing,
+  fewer: Batch,
+  more: Batch,
+) -> ProofOnly<Bool> {
+  proved require has_more_bad_pieces(more, fewer)
+  claim if succeeds { result }
+
+  var one = copy standing, other = copy standing
+  before = deliveries.inspect(policy, edit one, fewer).inspection.verdict()
+  after = deliveries.inspect(policy, edit other, more).inspection.verdict()
+  proof no_sheet_has_fewer(policy.defects, fewer, more)
+  proof_only(
+    before is :sample(_) or after is :sample(_) or other.level.strictness >= one.level.strictness
+  )
+}
+
 proof fn no_sheet_has_fewer(catalog: Catalog, fewer: Batch, more: Batch) {
   require has_more_bad_pieces(more, fewer)
 
