@@ -19,7 +19,8 @@
 2. Finding another bad piece never turns a rejection into an acceptance.
 3. I'm never asked for more pieces than the batch contains, and I always get a decision.
 4. A batch is judged by my company's plan for its size and the level in force.
-5. A poor run tightens inspection, and a rejected batch never relaxes it.
+5. A poor run tightens inspection, and a rejected batch never relaxes it. Another bad piece in a
+   batch never earns the next batch a lighter level.
 6. The chance of acceptance that I'm told is that of the inspection that's really carried out.
    It's from 0 to 1, and never rises when the batch has another bad piece.
 7. A report's counts are those of my sheets, and a decided batch counts once toward switching.
@@ -29,7 +30,7 @@
   undecided, the second sample's limits decide at once.
 - After a second sample, every severity is judged again, including one that passed the first.
 - A reduced plan may end with a gap between `accept` and `reject`. A batch in the gap is accepted as
-  borderline, which restores normal inspection. It counts as accepted in the chance of acceptance.
+  borderline. It counts as a rejection toward switching, and as accepted in the chance of acceptance.
 - A policy is refused if a normal or tightened plan ends with such a gap, if a second sample's limits
   are below the first's, or if two rows overlap. A batch that no row covers is refused.
 - Nothing checks that a row's tightened plan is stricter than its normal or reduced one.

@@ -9,8 +9,8 @@ pub table Level | strictness: Int {
   tightened     | 2
 }
 
-// At least `rejected` of the last `of_last` batches were rejected. It can be met before there have
-// been that many batches.
+// At least `rejected` of the last `of_last` batches were rejected or borderline. It can be met
+// before there have been that many batches.
 pub data PoorRun { rejected: Positive, of_last: Positive }
   where rejected <= of_last, "rejected can't be more than of_last"
 
@@ -27,7 +27,7 @@ pub data Rules {
 pub Rules is Json
 
 fn PoorRun.ends(self, outcomes: [Outcome]) -> Bool {
-  outcomes.last_items(@of_last).count(outcome => outcome == :rejected) >= @rejected
+  outcomes.last_items(@of_last).count(outcome => outcome != :accepted) >= @rejected
 }
 
 fn GoodRun.ends(self, outcomes: [Outcome]) -> Bool {
@@ -39,7 +39,7 @@ fn GoodRun.ends(self, outcomes: [Outcome]) -> Bool {
 pub data Standing { level: Level = :normal, outcomes: List<Outcome> = [] }
 
 spec fn is_poor(run: [Outcome], rule: PoorRun) -> Bool {
-  run[max(0, run.size - rule.of_last)..].count(outcome => outcome == :rejected) >= rule.rejected
+  run[max(0, run.size - rule.of_last)..].count(outcome => outcome != :accepted) >= rule.rejected
 }
 
 spec fn is_good(run: [Outcome], rule: GoodRun) -> Bool {
@@ -56,9 +56,8 @@ pub spec fn Standing.run(self) -> Run { Run { level: @level, outcomes: @outcomes
 pub spec fn Run.then(self, rules: Rules, outcome: Outcome) -> Run {
   outcomes = @outcomes + [outcome]
   level: Level = match @level {
-    :reduced if outcome == :accepted_borderline => :normal
-    :reduced if outcome == :rejected and is_poor(outcomes, rules.reduced_to_normal) => :normal
-    :normal if outcome == :rejected and is_poor(outcomes, rules.normal_to_tightened) => :tightened
+    :reduced if outcome != :accepted and is_poor(outcomes, rules.reduced_to_normal) => :normal
+    :normal if outcome != :accepted and is_poor(outcomes, rules.normal_to_tightened) => :tightened
     :normal if is_good(outcomes, rules.normal_to_reduced) => :reduced
     :tightened if is_good(outcomes, rules.tightened_to_normal) => :normal
     else => @level
@@ -74,7 +73,7 @@ pub fn Standing.record(edit self, rules: Rules, outcome: Outcome) {
 
   // Each switch happens exactly when its rule is met.
   claim if was == :normal {
-    (@level == :tightened) == (outcome == :rejected and is_poor(run, rules.normal_to_tightened))
+    (@level == :tightened) == (outcome != :accepted and is_poor(run, rules.normal_to_tightened))
       and (@level == :reduced) == is_good(run, rules.normal_to_reduced)
   }
 
@@ -83,9 +82,7 @@ pub fn Standing.record(edit self, rules: Rules, outcome: Outcome) {
   }
 
   claim if was == :reduced {
-    (@level == :normal)
-      == (outcome == :accepted_borderline
-        or (outcome == :rejected and is_poor(run, rules.reduced_to_normal)))
+    (@level == :normal) == (outcome != :accepted and is_poor(run, rules.reduced_to_normal))
   }
 
   // Each level starts with a clean record, and then forgets nothing.
@@ -101,12 +98,11 @@ pub fn Standing.record(edit self, rules: Rules, outcome: Outcome) {
   claim (@level.strictness - was.strictness).abs() <= 1
 
   @outcomes.push(outcome)
-  next: Level = match (@level, outcome) {
-    (:reduced, :accepted_borderline) => :normal
-    (:reduced, :rejected) if rules.reduced_to_normal.ends(@outcomes) => :normal
-    (:normal, :rejected) if rules.normal_to_tightened.ends(@outcomes) => :tightened
-    (:normal, :accepted) if rules.normal_to_reduced.ends(@outcomes) => :reduced
-    (:tightened, :accepted) if rules.tightened_to_normal.ends(@outcomes) => :normal
+  next: Level = match @level {
+    :reduced if outcome != :accepted and rules.reduced_to_normal.ends(@outcomes) => :normal
+    :normal if outcome != :accepted and rules.normal_to_tightened.ends(@outcomes) => :tightened
+    :normal if outcome == :accepted and rules.normal_to_reduced.ends(@outcomes) => :reduced
+    :tightened if outcome == :accepted and rules.tightened_to_normal.ends(@outcomes) => :normal
     else => return
   }
 

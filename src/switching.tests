@@ -43,8 +43,8 @@ test "a rejected or borderline batch ends reduced inspection" {
 
 test "a company may allow a rejection under reduced inspection" {
   lenient = Rules { ..usual, reduced_to_normal: PoorRun { rejected: 2, of_last: 3 } }
-  expect level_after(:reduced, "RAAR", lenient) == :reduced
-  expect level_after(:reduced, each("RAR", "B"), lenient) == :normal
+  expect level_after(:reduced, each("R", "B", "RAAR", "BAAR"), lenient) == :reduced
+  expect level_after(:reduced, each("RAR", "BAR", "RAB", "BB"), lenient) == :normal
 }
 
 test "batches from before a switch don't count toward the next one" {
