@@ -7,6 +7,9 @@ pub table Severity | rank: Int {
   critical         | 3
 }
 
+// The code and its claims both find a piece's worst defect by rank.
+claim Severity.minor.rank < Severity.major.rank < Severity.critical.rank
+
 pub Severity is Json
 
 // The company's severity for each defect, by the defect's name.
