@@ -33,11 +33,12 @@ input, with 2 for a bad command line or an unreadable file, and with 3 if output
 **The policy** ([example](examples/policy.json), whose numbers are only illustrations) has:
 - `defects`: each defect's severity, which is minor, major or critical.
 - `switching`: how many rejections of the last few batches make inspection stricter, and how many
-  acceptances in a row relax it.
+  acceptances in a row relax it. A borderline batch counts as a rejection here.
 - `table`: for each range of batch sizes, a plan for each level. A plan has a `first` sample and may
   have a `second`, each with a size and, for each severity, an `accept` and a `reject` number. The
   second sample's numbers count both samples. A batch is accepted if every severity is at or below
-  `accept`, rejected if any has reached `reject`, and otherwise sampled again.
+  `accept`, rejected if any has reached `reject`, and otherwise sampled again. A reduced plan's last
+  sample may leave a batch between the two, and it's then accepted as *borderline*.
 
 **The batches** ([example](examples/batches.json)) are one supplier's, oldest first. Pieces are
 numbered from 1 in each sample. Add a batch with no `samples` to be told how many pieces to examine,
@@ -76,10 +77,11 @@ Proved, for every input:
   those final acceptance numbers.
 - A batch is refused only if the table has no plan for it, its sheets aren't the ones that the plan
   asks for, a finding names an unknown piece or defect, or it follows an undecided batch.
-- Each batch is judged at the level that the earlier ones earned. A decided batch counts once toward
-  switching, with its own outcome, and an undecided or refused one doesn't count.
+- Each batch is judged at the level that the earlier ones earned. A decided batch counts toward
+  switching, with its own outcome, once for each time that it's listed or passed to `inspect`. An
+  undecided or refused one doesn't count.
 - The level switches exactly when the company's rule is met, one step at a time. A rejection never
-  relaxes it.
+  relaxes it, and another bad piece in a batch never earns the next batch a lighter level.
 - The samples requested never add up to more than the batch, and two samples always decide it.
 - Finding another bad piece never turns a rejection into an acceptance. Add findings on good pieces
   to either sheet of a rejected batch, and `inspect` and `inspect_all` still reject it, or refuse a
@@ -89,7 +91,8 @@ Proved, for every input:
 - The chance of acceptance is exactly the share of all the ways to place the bad pieces in the batch
   that the inspection accepts. It's from 0 to 1, it's 1 for a batch with no bad piece, and it never
   rises when a good piece turns bad.
-- A chance is rounded to the nearest millionth, and is shown as 0% or 100% exactly when it's that.
+- A chance is rounded to the nearest millionth, and is worded as 0% or 100% exactly when it's that.
+  Printing it is only tested.
 
 Where the proofs stop:
 - They start from the policy and the batches once they're read, and end at the reports and the
@@ -98,6 +101,8 @@ Where the proofs stop:
   only tested, except that classifying a sample can't panic, and nor can rounding a chance, given
   enough stack.
 - The chance supposes that samples are drawn at random.
+- A level is stricter or lighter only by its name. Nothing checks that your tightened plans are
+  harder to pass than your normal ones.
 
 Only tested:
 - Reading the files and the command line, and what the command prints, including a chance's digits.
@@ -115,6 +120,12 @@ has the lemmas for the chance, which you needn't read to know what's claimed.
 
 ## Speed
 
-`inspect` takes under a second for a million batches. `chance` uses exact fractions. With two samples
+`inspect` takes about a second for a million batches, by the example's switching rules.
+
+`chance` uses exact fractions, so it slows down as the limits and the samples grow. With two samples
 of 1,250 and bad pieces of all three severities, it takes 0.1 s if each final `accept` is 26, 2 s if
-it's 56, and a minute if it's 110. Sizes and counts go up to 2^56.
+it's 56, and a minute if it's 110. A batch may have up to 2^56 pieces, but with a sample of 100,000
+and limits in the thousands, expect a long wait.
+
+To ignore a severity, make each of its `accept` numbers at least the size of both samples together.
+That costs no time. A smaller number is a real limit: 999 takes two minutes with those two samples.
